@@ -1,0 +1,1 @@
+// A sparse map of free, occupied and unknown space, built from laser scans.
