@@ -1,0 +1,56 @@
+// What a scan does to one cell, and what the cell's evidence then means.
+
+// Positive for an obstacle and negative for empty space. A cell that no ray has touched has none.
+pub type Evidence = i32
+
+// What's known of some space. Only `free` means that it's clear.
+pub type State = free | unknown | occupied
+
+// What all the rays of one scan, taken together, did to a cell.
+pub type Mark = untouched | passed | hit
+
+// A hit adds `hit`, a passing ray takes away `pass`, and the total stays in `lowest..=highest`.
+pub data Weights { hit: i32, pass: i32, lowest: Evidence, highest: Evidence }
+  where hit > 0, pass > 0, lowest < 0, highest > 0
+
+// A tie counts as occupied, since that's the safer mistake.
+pub fn state_of(evidence: Evidence?) -> State {
+  claim (result == :unknown) == (evidence is none)
+  claim (result == :free) == (evidence is some(total) and total < 0)
+
+  total = evidence else return :unknown
+  if total < 0 { :free } else { :occupied }
+}
+
+pub spec fn Weights.allows(self, evidence: Evidence?) -> Bool {
+  if evidence is some(total) { @lowest <= total <= @highest } else { true }
+}
+
+// Returns a cell's evidence after one scan.
+pub fn Weights.updated(self, before: Evidence?, mark: Mark) -> Evidence? {
+  spec start = Int(before else 0)
+
+  claim match mark {
+    :untouched => result == before
+    :passed => result is some(total) and total == max(start - @pass, @lowest)
+    :hit => result is some(total) and total == min(start + @hit, @highest)
+  }
+
+  claim if @allows(before) { @allows(result) }
+
+  // Only a passing ray can clear a cell, and only a hit can block one.
+  claim if state_of(result) == :free { state_of(before) == :free or mark == :passed }
+  claim if state_of(result) == :occupied { state_of(before) == :occupied or mark == :hit }
+
+  // With a hit as heavy as all the evidence for empty space, a new obstacle shows at once.
+  claim if mark == :hit and @allows(before) and @hit + @lowest >= 0 {
+    state_of(result) == :occupied
+  }
+
+  total = Int(before else 0)
+  match mark {
+    :untouched => before
+    :passed => Evidence(max(total - @pass, @lowest))
+    :hit => Evidence(min(total + @hit, @highest))
+  }
+}
