@@ -1,0 +1,33 @@
+// Positions, and the grid of cells that divides up space.
+
+// A position in whole millimeters.
+pub data Point { x: i32, y: i32, z: i32 }
+
+// A cell's edge is at most a kilometer, so that its product with any distance fits in an Int.
+pub const max_cell_size = 1_000_000
+
+pub type CellSize = Int where 1 <= it <= max_cell_size
+
+// Even with cells of one millimeter, every Point has an index in this range.
+pub const min_index = -(1 << 31)
+pub const max_index = (1 << 31) - 1
+
+pub type Index = Int where min_index <= it <= max_index
+
+// One of the map's smallest cubes, by its place in the grid.
+pub data Cell { x: Index, y: Index, z: Index }
+
+// A point on the face between two cells belongs to the higher one.
+pub fn cell_of(point: Point, cell_size: CellSize) -> Cell {
+  Cell {
+    x: index_of(point.x, cell_size),
+    y: index_of(point.y, cell_size),
+    z: index_of(point.z, cell_size),
+  }
+}
+
+pub fn index_of(position: i32, cell_size: CellSize) -> Index {
+  claim result * cell_size <= position < (result + 1) * cell_size
+
+  Int(position).floor_div(cell_size)
+}
