@@ -55,3 +55,21 @@ fn entry_time(from: Point, to: Point, size: Int, target: Cell) -> F64? {
 
   if enters < leaves { enters } else { none }
 }
+
+// Whether each cell that a scan touches was hit, or was only passed through.
+pub fn scan_hits(sensor: Point, points: [Point], size: Int, range: Int) -> Map<Cell, Bool> {
+  var is_hit = Map<Cell, Bool>()
+  for end in points {
+    for crossed in line_cells(sensor, end, size) {
+      if is_in_range(cell_at(sensor, size), crossed, size, range) {
+        is_hit[crossed] = points.any(other => cell_at(other, size) == crossed)
+      }
+    }
+  }
+
+  is_hit
+}
+
+fn is_in_range(a: Cell, b: Cell, size: Int, range: Int) -> Bool {
+  [a.x - b.x, a.y - b.y, a.z - b.z].sum(cells => (cells * size).pow(2)) <= range * range
+}
