@@ -1,0 +1,29 @@
+// The cubes of the grid that the tree's nodes stand for.
+
+import ./grid { Cell, min_index }
+
+// One of a cube's eight halves. Bits 0, 1 and 2 say whether it's the upper half in x, y and z.
+pub type Octant = Int where 0 <= it < 8
+
+// A cube that's `size` cells long on each edge.
+pub data Region { low: Cell, size: Int }
+
+// Every cell that there is.
+pub const world = Region { low: Cell { x: min_index, y: min_index, z: min_index }, size: 1 << 32 }
+
+pub fn Region.child(self, octant: Octant) -> Region {
+  half = @size / 2
+  low = Cell {
+    x: @low.x + if (octant & 1) != 0 { half } else { 0 },
+    y: @low.y + if (octant & 2) != 0 { half } else { 0 },
+    z: @low.z + if (octant & 4) != 0 { half } else { 0 },
+  }
+
+  Region { low, size: half }
+}
+
+// The child that a cell of this region is in.
+pub fn Region.octant_of(self, cell: Cell) -> Octant {
+  half = @size / 2
+  Int(cell.x >= @low.x + half) + 2 * Int(cell.y >= @low.y + half) + 4 * Int(cell.z >= @low.z + half)
+}
