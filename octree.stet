@@ -1,1 +1,74 @@
-// A sparse map of free, occupied and unknown space, built from laser scans.
+// A sparse map of free, occupied and unknown space, built from laser scans. Every position and
+// length is in whole millimeters.
+
+import ./src/evidence { Evidence, Weights }
+import ./src/grid { CellSize, Point, cell_of }
+import ./src/scan { Scan, Sensor }
+import ./src/tree { Tree }
+
+pub data Settings {
+  // The edge of the smallest cube, from 1 to 1,000,000.
+  cell_size: i32,
+  // How far the sensor's readings are believed. A scan changes nothing beyond this.
+  range: i32,
+  // The evidence that a hit adds to a cell. It has to be positive.
+  hit_weight: i32,
+  // The evidence that a passing ray takes away. It has to be positive.
+  pass_weight: i32,
+  // The least evidence that a cell can have. It has to be negative, which means free.
+  min_evidence: i32,
+  // The most evidence that a cell can have. It has to be positive.
+  max_evidence: i32,
+}
+
+// Cells of 10 cm and a range of 100 m. One hit blocks a cell however long it has been clear, and
+// seven scans that pass through clear it however long it has been blocked.
+export fn default_settings() -> Settings {
+  claim Int(result.hit_weight) + result.min_evidence >= 0
+
+  Settings {
+    cell_size: 100,
+    range: 100_000,
+    hit_weight: 3,
+    pass_weight: 1,
+    min_evidence: -3,
+    max_evidence: 6,
+  }
+}
+
+// The setting that's out of its range.
+pub type BadSetting = cell_size | range | hit_weight | pass_weight | min_evidence | max_evidence
+
+pub type OccupancyMap { cell_size: CellSize, range: i32, weights: Weights, tree: Tree }
+
+// Makes a map in which all space is unknown.
+export fn OccupancyMap.new(settings: Settings) -> OccupancyMap fails BadSetting {
+  cell_size = CellSize.of(settings.cell_size) else fail :cell_size
+  if settings.range <= 0 { fail :range }
+  if settings.hit_weight <= 0 { fail :hit_weight }
+  if settings.pass_weight <= 0 { fail :pass_weight }
+  if settings.min_evidence >= 0 { fail :min_evidence }
+  if settings.max_evidence <= 0 { fail :max_evidence }
+
+  weights = Weights {
+    hit: settings.hit_weight,
+    pass: settings.pass_weight,
+    lowest: settings.min_evidence,
+    highest: settings.max_evidence,
+  }
+
+  OccupancyMap { cell_size, range: settings.range, weights, tree: Tree() }
+}
+
+// Adds one scan, which has a ray from the sensor to each point. Returns how many of the points were
+// out of range. Their rays clear space as far as the range, and mark no obstacle.
+export fn OccupancyMap.add_scan(edit self, sensor: Point, points: [Point]) -> Size {
+  scan = Scan(Sensor { position: sensor, range: @range }, points, @cell_size)
+  @tree.add(scan, @weights)
+  scan.out_of_range
+}
+
+// Returns the evidence in the cell that has this point, or none if no ray has touched that cell.
+export fn OccupancyMap.evidence_at(self, point: Point) -> Evidence? {
+  @tree.evidence_at(cell_of(point, @cell_size))
+}

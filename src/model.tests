@@ -73,3 +73,21 @@ pub fn scan_hits(sensor: Point, points: [Point], size: Int, range: Int) -> Map<C
 fn is_in_range(a: Cell, b: Cell, size: Int, range: Int) -> Bool {
   [a.x - b.x, a.y - b.y, a.z - b.z].sum(cells => (cells * size).pow(2)) <= range * range
 }
+
+// A map with an entry for each cell that's known, which merges nothing.
+pub data Grid {
+  size: Int,
+  range: Int,
+  hit: Int,
+  pass: Int,
+  lowest: Int,
+  highest: Int,
+  evidence: Map<Cell, Int> = Map(),
+}
+
+pub fn Grid.add_scan(edit self, sensor: Point, points: [Point]) {
+  for touched, is_hit in scan_hits(sensor, points, @size, @range) {
+    total = (@evidence.get(touched) else 0) + if is_hit { @hit } else { -@pass }
+    @evidence[touched] = total.clamp(@lowest, @highest)
+  }
+}

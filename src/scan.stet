@@ -78,7 +78,9 @@ pub fn Scan.new(sensor: Sensor, points: [Point], cell_size: CellSize) -> Scan {
 }
 
 // Marks the cells that come before the ray's last one, as far as the sensor reaches.
-fn mark_ray(edit blocks: Map<Cell, Block>, take walk: Walk, reach: Reach) {
+fn mark_ray(edit blocks: Map<Cell, Block>, ray: Walk, reach: Reach) {
+  var walk = ray
+
   // A walk only ever gets farther from the sensor, so a ray that ends in reach needs no more tests.
   ends_in_reach = reach.has(walk.last)
   while not walk.is_done() {
