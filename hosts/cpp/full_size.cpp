@@ -1,0 +1,42 @@
+// Maps a 100 x 40 x 8 m warehouse with a 128-beam lidar, checks the result, and prints the times.
+#include <sys/resource.h>
+
+#include <chrono>
+#include <cstdio>
+
+#include "check.hpp"
+#include "warehouse.hpp"
+
+using octree::Point;
+
+template <class Work>
+static double milliseconds(Work work) {
+  const auto start = std::chrono::steady_clock::now();
+  work();
+  return std::chrono::duration<double, std::milli>(std::chrono::steady_clock::now() - start).count();
+}
+
+int main() {
+  const auto building = warehouse::build(100'000, 40'000, 8'000);
+  octree::OccupancyMap map;
+
+  const int scans = 50;
+  double scanning = 0;
+  Point sensor{};
+  std::vector<Point> points;
+  for (int i = 0; i < scans; i++) {
+    sensor = {1'000 + 2'000 * i, 30, 1'530};
+    points = building.scan(sensor, 128, 1024);
+    scanning += milliseconds([&] { CHECK(map.add_scan(sensor, points) == 0); });
+  }
+  std::printf("%.1f ms for a scan of %zu points\n", scanning / scans, points.size());
+
+  const double reading = milliseconds([&] {
+    for (Point point : points) CHECK(map.evidence_at(point).value() >= 0);
+  });
+  std::printf("%.2f us for a cell's evidence\n", 1000 * reading / points.size());
+
+  rusage usage{};
+  getrusage(RUSAGE_SELF, &usage);
+  std::printf("%ld MB of memory at most\n", usage.ru_maxrss / 1024);
+}

@@ -1,0 +1,78 @@
+// A C++17 owner for the library's map. octree.h describes each call and each type.
+#pragma once
+
+#include <cstddef>
+#include <cstdint>
+#include <memory>
+#include <optional>
+#include <stdexcept>
+#include <vector>
+
+// Otherwise the C types are hidden, and g++ warns about each class that has one as a field.
+#ifndef STET_HIDES_NOTHING
+#define STET_HIDES_NOTHING
+#endif
+#include "octree.h"
+
+namespace octree {
+
+using Point = octree_Point;
+using Settings = octree_Settings;
+
+inline Settings default_settings() { return octree_default_settings(); }
+
+// Several threads may call the const methods at once, but not while another is in add_scan.
+// A map that has been moved from can only be assigned to or destroyed.
+class OccupancyMap {
+ public:
+  // Throws std::invalid_argument if a setting is out of range.
+  explicit OccupancyMap(const Settings &settings = default_settings()) {
+    auto handle = std::make_unique<octree_OccupancyMap>();
+    const auto made = octree_OccupancyMap_new(&settings);
+    if (made.kind != octree_OccupancyMapOrBadSetting_ok) {
+      throw std::invalid_argument(describe(made.failed));
+    }
+    *handle = made.ok;
+    map_.reset(handle.release());
+  }
+
+  // Returns how many of the points were out of range.
+  std::size_t add_scan(Point sensor, const Point *points, std::size_t count) {
+    return static_cast<std::size_t>(
+        octree_OccupancyMap_add_scan(map_.get(), &sensor, {points, count}));
+  }
+
+  std::size_t add_scan(Point sensor, const std::vector<Point> &points) {
+    return add_scan(sensor, points.data(), points.size());
+  }
+
+  std::optional<std::int32_t> evidence_at(Point point) const {
+    const auto evidence = octree_OccupancyMap_evidence_at(map_.get(), &point);
+    if (!evidence.is_some) return std::nullopt;
+    return evidence.value;
+  }
+
+ private:
+  static const char *describe(octree_BadSetting setting) {
+    switch (setting) {
+      case octree_BadSetting_cell_size: return "cell_size must be from 1 to 1,000,000";
+      case octree_BadSetting_range: return "range must be positive";
+      case octree_BadSetting_hit_weight: return "hit_weight must be positive";
+      case octree_BadSetting_pass_weight: return "pass_weight must be positive";
+      case octree_BadSetting_min_evidence: return "min_evidence must be negative";
+      case octree_BadSetting_max_evidence: return "max_evidence must be positive";
+    }
+    return "a setting is out of range";
+  }
+
+  struct Drop {
+    void operator()(octree_OccupancyMap *map) const {
+      octree_drop_OccupancyMap(map);
+      delete map;
+    }
+  };
+
+  std::unique_ptr<octree_OccupancyMap, Drop> map_;
+};
+
+}  // namespace octree

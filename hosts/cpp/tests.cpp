@@ -1,0 +1,59 @@
+// Calls the built library as a C++ program would.
+#include <cstdio>
+#include <string>
+#include <utility>
+
+#include "check.hpp"
+#include "occupancy_map.hpp"
+
+using octree::OccupancyMap;
+using octree::Point;
+
+static std::string refusal(std::int32_t octree::Settings::*field) {
+  auto settings = octree::default_settings();
+  settings.*field = 0;
+  try {
+    OccupancyMap map(settings);
+  } catch (const std::invalid_argument &error) {
+    return error.what();
+  }
+  return "accepted";
+}
+
+static void bad_settings_throw() {
+  using octree::Settings;
+  CHECK(refusal(&Settings::cell_size) == "cell_size must be from 1 to 1,000,000");
+  CHECK(refusal(&Settings::range) == "range must be positive");
+  CHECK(refusal(&Settings::hit_weight) == "hit_weight must be positive");
+  CHECK(refusal(&Settings::pass_weight) == "pass_weight must be positive");
+  CHECK(refusal(&Settings::min_evidence) == "min_evidence must be negative");
+  CHECK(refusal(&Settings::max_evidence) == "max_evidence must be positive");
+}
+
+static void a_hit_outweighs_passing_rays() {
+  OccupancyMap map;
+  CHECK(map.add_scan({0, 0, 0}, {}) == 0);
+  CHECK(map.evidence_at({0, 0, 0}) == std::nullopt);
+
+  CHECK(map.add_scan({0, 0, 0}, {{900, 0, 0}, {400, 0, 0}, {900, 0, 0}, {0, INT32_MIN, 0}}) == 1);
+  CHECK(map.evidence_at({200, 0, 0}) == -1);
+  CHECK(map.evidence_at({400, 0, 0}) == 3);
+  CHECK(map.evidence_at({900, 0, 0}) == 3);
+  CHECK(map.evidence_at({1000, 0, 0}) == std::nullopt);
+}
+
+static void a_map_can_be_moved() {
+  OccupancyMap first, second;
+  first.add_scan({0, 0, 0}, {{400, 0, 0}});
+  second.add_scan({0, 0, 0}, {{900, 0, 0}});
+  second = std::move(first);
+  CHECK(second.evidence_at({400, 0, 0}) == 3);
+  CHECK(second.evidence_at({900, 0, 0}) == std::nullopt);
+}
+
+int main() {
+  bad_settings_throw();
+  a_hit_outweighs_passing_rays();
+  a_map_can_be_moved();
+  std::puts("The C++ tests passed.");
+}

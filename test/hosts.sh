@@ -1,0 +1,18 @@
+#!/bin/sh
+# Builds the library for C++, and runs the callers in hosts/cpp. It starts in the project's folder.
+set -eu
+
+stet build --lib c octree.stet -o dist/c
+
+compile() {
+  name=$1
+  shift
+  c++ -std=c++17 -O2 -Wall -Wextra -Werror "$@" -I dist/c "hosts/cpp/$name.cpp" \
+    dist/c/liboctree.a -pthread -o "dist/$name"
+}
+
+compile tests
+dist/tests
+
+compile full_size
+dist/full_size
