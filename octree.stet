@@ -11,13 +11,13 @@ pub data Settings {
   cell_size: i32,
   // How far the sensor's readings are believed. A scan changes nothing beyond this.
   range: i32,
-  // The evidence that a hit adds to a cell. It has to be positive.
+  // The evidence that a hit adds to a cell, from 1 to 127.
   hit_weight: i32,
-  // The evidence that a passing ray takes away. It has to be positive.
+  // The evidence that a passing ray takes away, from 1 to 127.
   pass_weight: i32,
-  // The least evidence that a cell can have. It has to be negative, which means free.
+  // The least evidence that a cell can have, from -127 to -1. A cell is free while it's negative.
   min_evidence: i32,
-  // The most evidence that a cell can have. It has to be positive.
+  // The most evidence that a cell can have, from 1 to 127.
   max_evidence: i32,
 }
 
@@ -45,16 +45,16 @@ pub type OccupancyMap { cell_size: CellSize, range: i32, weights: Weights, tree:
 export fn OccupancyMap.new(settings: Settings) -> OccupancyMap fails BadSetting {
   cell_size = CellSize.of(settings.cell_size) else fail :cell_size
   if settings.range <= 0 { fail :range }
-  if settings.hit_weight <= 0 { fail :hit_weight }
-  if settings.pass_weight <= 0 { fail :pass_weight }
-  if settings.min_evidence >= 0 { fail :min_evidence }
-  if settings.max_evidence <= 0 { fail :max_evidence }
+  if not 1 <= settings.hit_weight <= 127 { fail :hit_weight }
+  if not 1 <= settings.pass_weight <= 127 { fail :pass_weight }
+  if not -127 <= settings.min_evidence <= -1 { fail :min_evidence }
+  if not 1 <= settings.max_evidence <= 127 { fail :max_evidence }
 
   weights = Weights {
-    hit: settings.hit_weight,
-    pass: settings.pass_weight,
-    lowest: settings.min_evidence,
-    highest: settings.max_evidence,
+    hit: Evidence(settings.hit_weight),
+    pass: Evidence(settings.pass_weight),
+    lowest: Evidence(settings.min_evidence),
+    highest: Evidence(settings.max_evidence),
   }
 
   OccupancyMap { cell_size, range: settings.range, weights, tree: Tree() }

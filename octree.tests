@@ -9,10 +9,10 @@ test "each setting that's out of range is named" {
   good = default_settings()
   expect OccupancyMap(Settings { ..good, cell_size: each(0, -1, 1_000_001) }) fails :cell_size
   expect OccupancyMap(Settings { ..good, range: 0 }) fails :range
-  expect OccupancyMap(Settings { ..good, hit_weight: 0 }) fails :hit_weight
-  expect OccupancyMap(Settings { ..good, pass_weight: 0 }) fails :pass_weight
-  expect OccupancyMap(Settings { ..good, min_evidence: 0 }) fails :min_evidence
-  expect OccupancyMap(Settings { ..good, max_evidence: 0 }) fails :max_evidence
+  expect OccupancyMap(Settings { ..good, hit_weight: each(0, 128) }) fails :hit_weight
+  expect OccupancyMap(Settings { ..good, pass_weight: each(0, 128) }) fails :pass_weight
+  expect OccupancyMap(Settings { ..good, min_evidence: each(0, -128) }) fails :min_evidence
+  expect OccupancyMap(Settings { ..good, max_evidence: each(0, 128) }) fails :max_evidence
 }
 
 test "a scan updates a cell once, and a hit outweighs a hundred passing rays" {

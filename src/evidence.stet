@@ -1,7 +1,8 @@
 // What a scan does to one cell, and what the cell's evidence then means.
 
 // Positive for an obstacle and negative for empty space. A cell that no ray has touched has none.
-pub type Evidence = i32
+// It fits in a byte with one value to spare, which a Block uses for none.
+pub type Evidence = i8 where -127 <= it
 
 // What's known of some space. Only `free` means that it's clear.
 pub type State = free | unknown | occupied
@@ -10,7 +11,7 @@ pub type State = free | unknown | occupied
 pub type Mark = untouched | passed | hit
 
 // A hit adds `hit`, a passing ray takes away `pass`, and the total stays in `lowest..=highest`.
-pub data Weights { hit: i32, pass: i32, lowest: Evidence, highest: Evidence }
+pub data Weights { hit: Evidence, pass: Evidence, lowest: Evidence, highest: Evidence }
   where hit > 0, pass > 0, lowest < 0, highest > 0
 
 // A tie counts as occupied, since that's the safer mistake.
@@ -27,7 +28,7 @@ pub spec fn Weights.allows(self, evidence: Evidence?) -> Bool {
 }
 
 // Returns a cell's evidence after one scan.
-pub fn Weights.updated(self, before: Evidence?, mark: Mark) -> Evidence? {
+pub inline fn Weights.updated(self, before: Evidence?, mark: Mark) -> Evidence? {
   spec start = Int(before else 0)
 
   claim match mark {
@@ -47,7 +48,7 @@ pub fn Weights.updated(self, before: Evidence?, mark: Mark) -> Evidence? {
     state_of(result) == :occupied
   }
 
-  total = Int(before else 0)
+  total = i16(before else 0)
   match mark {
     :untouched => before
     :passed => Evidence(max(total - @pass, @lowest))

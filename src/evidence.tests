@@ -18,7 +18,7 @@ test "evidence starts from zero, and stops at its bounds" {
 }
 
 test "the largest weights don't overflow" {
-  (least, most) = (i32.min_value(), i32.max_value())
+  (least, most) = (Evidence(-127), Evidence(127))
   heavy = Weights { hit: most, pass: most, lowest: least, highest: most }
   expect heavy.updated(most, :hit) == most
   expect heavy.updated(least, :passed) == least

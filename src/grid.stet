@@ -31,3 +31,25 @@ pub fn index_of(position: i32, cell_size: CellSize) -> Index {
 
   Int(position).floor_div(cell_size)
 }
+
+// Cells are stored and updated in blocks, which are cubes of this many cells on an edge.
+pub const block_size = 8
+pub const block_volume = block_size * block_size * block_size
+
+// A cell's place in its block.
+pub type Slot = Int where 0 <= it < block_volume
+
+pub fn slot_of(cell: Cell) -> Slot {
+  (offset_of(cell.z) * block_size + offset_of(cell.y)) * block_size + offset_of(cell.x)
+}
+
+// The lowest cell of the block that this cell is in.
+pub fn corner_of(cell: Cell) -> Cell {
+  Cell {
+    x: cell.x - offset_of(cell.x),
+    y: cell.y - offset_of(cell.y),
+    z: cell.z - offset_of(cell.z),
+  }
+}
+
+fn offset_of(index: Index) -> Int { index & (block_size - 1) }

@@ -2,34 +2,13 @@
 // mark, however many rays reach it, which is why a scan updates it only once.
 
 import ./evidence { Mark }
-import ./grid { Cell, CellSize, Index, Point, cell_of }
+import ./grid { Cell, CellSize, Point, block_volume, cell_of, corner_of, slot_of }
 import ./ray { Walk }
 
-// Marks are kept in blocks, so that a ray needs a hash lookup only every few cells.
-pub const block_size = 8
+// The marks of one block, by slot. A ray needs a hash lookup only when it enters another block.
+pub type Marks = [Mark; block_volume]
 
-pub type Block { marks: [Mark; block_size * block_size * block_size] }
-
-fn Block.new() -> Block {
-  Block { marks: [Mark.untouched; block_size * block_size * block_size] }
-}
-
-pub fn Block.mark_at(self, cell: Cell) -> Mark { @marks[slot_of(cell)] }
-
-fn slot_of(cell: Cell) -> Int {
-  (offset_of(cell.z) * block_size + offset_of(cell.y)) * block_size + offset_of(cell.x)
-}
-
-fn offset_of(index: Index) -> Int { index & (block_size - 1) }
-
-// The lowest cell of the block that this cell is in.
-pub fn corner_of(cell: Cell) -> Cell {
-  Cell {
-    x: cell.x - offset_of(cell.x),
-    y: cell.y - offset_of(cell.y),
-    z: cell.z - offset_of(cell.z),
-  }
-}
+const no_marks: Marks = [Mark.untouched; block_volume]
 
 // Where the sensor is, and how far its readings are believed, in millimeters.
 pub data Sensor { position: Point, range: i32 }
@@ -52,14 +31,14 @@ fn Reach.has(self, cell: Cell) -> Bool {
 
 pub type Scan {
   // Each block that a ray touched, by its corner.
-  pub readonly blocks: Map<Cell, Block>,
+  pub readonly blocks: Map<Cell, Marks>,
   // How many points were too far away to count as hits.
   pub readonly out_of_range: Size,
 }
 
 pub fn Scan.new(sensor: Sensor, points: [Point], cell_size: CellSize) -> Scan {
   reach = Reach(sensor, cell_size)
-  var blocks = Map<Cell, Block>(), out_of_range: Size = 0
+  var blocks = Map<Cell, Marks>(), out_of_range: Size = 0
   for point in points {
     mark_ray(edit blocks, Walk(sensor.position, point, cell_size), reach)
   }
@@ -68,7 +47,7 @@ pub fn Scan.new(sensor: Sensor, points: [Point], cell_size: CellSize) -> Scan {
   for point in points {
     cell = cell_of(point, cell_size)
     if reach.has(cell) {
-      blocks.get_or_insert_by(corner_of(cell), () => Block()).marks[slot_of(cell)] = :hit
+      blocks.get_or_insert_by(corner_of(cell), () => no_marks)[slot_of(cell)] = :hit
     } else {
       out_of_range += 1
     }
@@ -78,18 +57,18 @@ pub fn Scan.new(sensor: Sensor, points: [Point], cell_size: CellSize) -> Scan {
 }
 
 // Marks the cells that come before the ray's last one, as far as the sensor reaches.
-fn mark_ray(edit blocks: Map<Cell, Block>, ray: Walk, reach: Reach) {
+fn mark_ray(edit blocks: Map<Cell, Marks>, ray: Walk, reach: Reach) {
   var walk = ray
 
   // A walk only ever gets farther from the sensor, so a ray that ends in reach needs no more tests.
   ends_in_reach = reach.has(walk.last)
   while not walk.is_done() {
     corner = corner_of(walk.cell)
-    edit block = blocks.get_or_insert_by(corner, () => Block())
+    edit marks = blocks.get_or_insert_by(corner, () => no_marks)
     while not walk.is_done() and corner_of(walk.cell) == corner {
       if not ends_in_reach and not reach.has(walk.cell) { return }
 
-      block.marks[slot_of(walk.cell)] = :passed
+      marks[slot_of(walk.cell)] = :passed
       walk.step()
     }
   }

@@ -3,10 +3,10 @@ import ./model { Near, cell, point }
 // Whether each marked cell was hit.
 fn Scan.hits(self) -> Map<Cell, Bool> {
   var is_hit = Map<Cell, Bool>()
-  for corner, block in @blocks {
+  for corner, marks in @blocks {
     for i in 0..512 {
       at = cell(corner.x + i % 8, corner.y + i / 8 % 8, corner.z + i / 64)
-      if block.mark_at(at) != :untouched { is_hit[at] = block.mark_at(at) == :hit }
+      if marks[slot_of(at)] != :untouched { is_hit[at] = marks[slot_of(at)] == :hit }
     }
   }
 

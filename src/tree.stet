@@ -1,11 +1,13 @@
-// The tree of cubes that holds the evidence. Eight equal cubes are always merged into one.
+// The tree of cubes that holds the evidence. A cube whose cells all have the same evidence is
+// merged into one node, from the size of a block upward.
 
+import ./block { Block }
 import ./evidence { Evidence, Weights }
-import ./grid { Cell }
+import ./grid { Cell, block_size, slot_of }
 import ./region { Region, world }
-import ./scan { Block, Scan, block_size }
+import ./scan { Marks, Scan }
 
-pub type Node = uniform(Evidence?) | split(Box<[Node; 8]>)
+pub type Node = uniform(Evidence?) | block(Box<Block>) | split(Box<[Node; 8]>)
 
 pub type Tree { pub readonly root: Node }
 
@@ -14,12 +16,13 @@ pub fn Tree.new() -> Tree { Tree { root: :uniform(none) } }
 pub fn Tree.evidence_at(self, cell: Cell) -> Evidence? { @root.evidence_at(world, cell) }
 
 pub fn Tree.add(edit self, scan: Scan, weights: Weights) {
-  for corner, block in scan.blocks { @root.add(world, corner, block, weights) }
+  for corner, marks in scan.blocks { @root.add(world, corner, marks, weights) }
 }
 
 fn Node.evidence_at(self, region: Region, cell: Cell) -> Evidence? {
   match self {
     :uniform(evidence) => evidence
+    :block(block) => block.at(slot_of(cell))
     :split(children) => {
       octant = region.octant_of(cell)
       children[octant].evidence_at(region.child(octant), cell)
@@ -27,35 +30,38 @@ fn Node.evidence_at(self, region: Region, cell: Cell) -> Evidence? {
   }
 }
 
-// Updates the cells that the region shares with the block at `corner`.
-fn Node.add(edit self, region: Region, corner: Cell, block: Block, weights: Weights) {
-  if self is :uniform(evidence) {
-    if region.size == 1 {
-      self = :uniform(weights.updated(evidence, block.mark_at(region.low)))
-      return
-    }
-
-    self = :split(Box.of([Node.uniform(evidence); 8]))
-  }
-
+// Updates the block at `corner`, which is in this node's region.
+fn Node.add(edit self, region: Region, corner: Cell, marks: Marks, weights: Weights) {
+  @divide(region)
+  if edit self is :block(block) { block.add(marks, weights) }
   if edit self is :split(children) {
-    if region.size > block_size {
-      octant = region.octant_of(corner)
-      children[octant].add(region.child(octant), corner, block, weights)
-    } else {
-      for octant in 0..8 {
-        children[octant].add(region.child(octant), corner, block, weights)
-      }
-    }
+    octant = region.octant_of(corner)
+    children[octant].add(region.child(octant), corner, marks, weights)
   }
 
   @merge()
 }
 
+// Gives a uniform node parts that can be changed separately.
+fn Node.divide(edit self, region: Region) {
+  :uniform(evidence) = self else return
+  self = if region.size == block_size {
+    :block(Box.of(Block.filled(evidence)))
+  } else {
+    :split(Box.of([Node.uniform(evidence); 8]))
+  }
+}
+
+// Makes a node uniform if its parts are all the same.
 fn Node.merge(edit self) {
-  :split(children) = self else return
-  :uniform(first) = children[0] else return
-  if children.all(child => child is :uniform(evidence) and evidence == first) {
-    self = :uniform(first)
+  match self {
+    :uniform(_) => {}
+    :block(block) => if block.is_uniform() { self = :uniform(block.at(0)) }
+    :split(children) => {
+      :uniform(first) = children[0] else return
+      if children.all(child => child is :uniform(evidence) and evidence == first) {
+        self = :uniform(first)
+      }
+    }
   }
 }

@@ -11,6 +11,7 @@ fn Tree.add_points(edit self, from: Point, points: [Point]) {
 fn Node.leaf_count(self) -> Int {
   match self {
     :uniform(evidence) => Int(evidence is not none)
+    :block(_) => 1
     :split(children) => children.sum(child => child.leaf_count())
   }
 }
@@ -29,7 +30,7 @@ test "equal cells merge, split when one changes, and merge again" {
   expect tree.root.leaf_count() == 1
 
   tree.add_points(point(5, 5, 5), [point(5, 5, 5)])
-  expect tree.root.leaf_count() == 4 * 7 + 1
+  expect tree.root.leaf_count() == 8
   expect tree.evidence_at(cell(5, 5, 5)) == 6 and tree.evidence_at(cell(5, 5, 4)) == 3
 
   tree.add_points(point(0, 0, 0), solid)

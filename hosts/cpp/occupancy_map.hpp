@@ -46,7 +46,7 @@ class OccupancyMap {
     return add_scan(sensor, points.data(), points.size());
   }
 
-  std::optional<std::int32_t> evidence_at(Point point) const {
+  std::optional<int> evidence_at(Point point) const {
     const auto evidence = octree_OccupancyMap_evidence_at(map_.get(), &point);
     if (!evidence.is_some) return std::nullopt;
     return evidence.value;
@@ -57,10 +57,10 @@ class OccupancyMap {
     switch (setting) {
       case octree_BadSetting_cell_size: return "cell_size must be from 1 to 1,000,000";
       case octree_BadSetting_range: return "range must be positive";
-      case octree_BadSetting_hit_weight: return "hit_weight must be positive";
-      case octree_BadSetting_pass_weight: return "pass_weight must be positive";
-      case octree_BadSetting_min_evidence: return "min_evidence must be negative";
-      case octree_BadSetting_max_evidence: return "max_evidence must be positive";
+      case octree_BadSetting_hit_weight: return "hit_weight must be from 1 to 127";
+      case octree_BadSetting_pass_weight: return "pass_weight must be from 1 to 127";
+      case octree_BadSetting_min_evidence: return "min_evidence must be from -127 to -1";
+      case octree_BadSetting_max_evidence: return "max_evidence must be from 1 to 127";
     }
     return "a setting is out of range";
   }

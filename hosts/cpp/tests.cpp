@@ -24,10 +24,10 @@ static void bad_settings_throw() {
   using octree::Settings;
   CHECK(refusal(&Settings::cell_size) == "cell_size must be from 1 to 1,000,000");
   CHECK(refusal(&Settings::range) == "range must be positive");
-  CHECK(refusal(&Settings::hit_weight) == "hit_weight must be positive");
-  CHECK(refusal(&Settings::pass_weight) == "pass_weight must be positive");
-  CHECK(refusal(&Settings::min_evidence) == "min_evidence must be negative");
-  CHECK(refusal(&Settings::max_evidence) == "max_evidence must be positive");
+  CHECK(refusal(&Settings::hit_weight) == "hit_weight must be from 1 to 127");
+  CHECK(refusal(&Settings::pass_weight) == "pass_weight must be from 1 to 127");
+  CHECK(refusal(&Settings::min_evidence) == "min_evidence must be from -127 to -1");
+  CHECK(refusal(&Settings::max_evidence) == "max_evidence must be from 1 to 127");
 }
 
 static void a_hit_outweighs_passing_rays() {

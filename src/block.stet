@@ -1,0 +1,32 @@
+// The evidence in a block whose cells differ, at a byte for each cell.
+
+import ./evidence { Evidence, Weights }
+import ./grid { Slot, block_volume }
+import ./scan { Marks }
+
+pub type Block { bytes: [i8; block_volume] }
+
+const no_evidence: i8 = -128
+
+fn pack(evidence: Evidence?) -> i8 { evidence else no_evidence }
+
+fn unpack(byte: i8) -> Evidence? {
+  if byte == no_evidence { none } else { byte }
+}
+
+pub fn Block.filled(evidence: Evidence?) -> Block {
+  Block { bytes: [pack(evidence); block_volume] }
+}
+
+pub fn Block.at(self, slot: Slot) -> Evidence? { unpack(@bytes[slot]) }
+
+pub simd fn Block.add(edit self, marks: Marks, weights: Weights) {
+  for slot in 0..block_volume {
+    @bytes[slot] = pack(weights.updated(unpack(@bytes[slot]), marks[slot]))
+  }
+}
+
+pub simd fn Block.is_uniform(self) -> Bool {
+  first = @bytes[0]
+  @bytes.all(byte => byte == first)
+}
