@@ -1,6 +1,6 @@
 // The evidence in a block whose cells differ, at a byte for each cell.
 
-import ./evidence { Evidence, Weights }
+import ./evidence { Evidence, Mark, Weights }
 import ./grid { Slot, block_volume }
 import ./scan { Marks }
 
@@ -22,8 +22,18 @@ pub fn Block.at(self, slot: Slot) -> Evidence? { unpack(@bytes[slot]) }
 
 pub simd fn Block.add(edit self, marks: Marks, weights: Weights) {
   for slot in 0..block_volume {
-    @bytes[slot] = pack(weights.updated(unpack(@bytes[slot]), marks[slot]))
+    @bytes[slot] = updated_byte(@bytes[slot], marks[slot], weights)
   }
+}
+
+// Weights.updated, in a form that the compiler can run on many cells at once.
+inline fn updated_byte(byte: i8, mark: Mark, weights: Weights) -> i8 {
+  claim unpack(result) == weights.updated(unpack(byte), mark)
+
+  total: i16 = if byte == no_evidence { 0 } else { byte }
+  lowered = i8(max(total - weights.pass, weights.lowest))
+  raised = i8(min(total + weights.hit, weights.highest))
+  if mark == :hit { raised } else if mark == :passed { lowered } else { byte }
 }
 
 pub simd fn Block.is_uniform(self) -> Bool {
