@@ -1,8 +1,9 @@
 // A sparse map of free, occupied and unknown space, built from laser scans. Every position and
 // length is in whole millimeters.
 
-import ./src/evidence { Evidence, Weights }
-import ./src/grid { CellSize, Point, cell_of }
+import ./src/clearance
+import ./src/evidence { Evidence, State, Weights }
+import ./src/grid { CellBox, CellSize, Point, cell_of }
 import ./src/scan { Scan, Sensor }
 import ./src/tree { Tree }
 
@@ -71,4 +72,15 @@ export fn OccupancyMap.add_scan(edit self, sensor: Point, points: [Point]) -> Si
 // Returns the evidence in the cell that has this point, or none if no ray has touched that cell.
 export fn OccupancyMap.evidence_at(self, point: Point) -> Evidence? {
   @tree.evidence_at(cell_of(point, @cell_size))
+}
+
+// Returns the state of the box that has these opposite corners, including its faces. That's
+// occupied if any of its cells is, or else unknown if any of them is, and free only if all of them
+// are.
+export fn OccupancyMap.box_state(self, corner: Point, opposite: Point) -> State {
+  clearance.box_state(@tree, @box(corner, opposite))
+}
+
+fn OccupancyMap.box(self, corner: Point, opposite: Point) -> CellBox {
+  CellBox.between(cell_of(corner, @cell_size), cell_of(opposite, @cell_size))
 }

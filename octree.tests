@@ -5,6 +5,9 @@ fn new_map() -> OccupancyMap { OccupancyMap(default_settings()) }
 // The middle of a cell of the default size.
 fn at(x: Int, y: Int = 0, z: Int = 0) -> Point { point(100 * x + 50, 100 * y + 50, 100 * z + 50) }
 
+const least = Point { x: -2_147_483_648, y: -2_147_483_648, z: -2_147_483_648 }
+const most = Point { x: 2_147_483_647, y: 2_147_483_647, z: 2_147_483_647 }
+
 test "each setting that's out of range is named" {
   good = default_settings()
   expect OccupancyMap(Settings { ..good, cell_size: each(0, -1, 1_000_001) }) fails :cell_size
@@ -40,22 +43,66 @@ test "a wild reading is counted, and clears no farther than the range" {
   expect map.evidence_at(at(1000)) == -1 and map.evidence_at(at(1001)) == none
 }
 
-// Small weights reach their bounds quickly, and a few rays seldom make a cube uniform. So a step
-// can also hit every cell of a box, or sweep one with rays.
-type Small = i32 where 1 <= it <= 3
-type SmallRange = i32 where 1 <= it <= 45
-type FewPoints = List<Near> where it.size <= 5
-type Step = rays(Near, FewPoints) | fill(Near, Near) | sweep(Near, Near)
-type Steps = List<Step> where it.size <= 5
+// Clears the cells from -16 to 15 on each axis, which merge into eight cubes, and no others. The
+// cells that it hits are a wall at x = 16.
+fn cleared_room() -> OccupancyMap {
+  var map = new_map()
+  for y in -16..16 {
+    for z in -16..16 { _ = map.add_scan(at(-16, y, z), [at(16, y, z)]) }
+  }
 
-data History { size: Small, range: SmallRange, hit: Small, floor: Small, steps: Steps }
+  map
+}
+
+test "nothing in a new map is free" (corner: Point, opposite: Point) {
+  expect new_map().box_state(corner, opposite) == :unknown
+}
+
+test "a box is free up to the last millimeter of cleared space" {
+  map = cleared_room()
+  (low, high) = (point(-1600, -1600, -1600), point(1599, 1599, 1599))
+  expect map.box_state(low, high) == :free and map.box_state(high, low) == :free
+  expect map.box_state(low, Point { ..high, x: 1600 }) == :occupied
+  expect map.box_state(low, Point { ..high, y: 1600 }) == :unknown
+  expect map.box_state(Point { ..low, z: -1601 }, high) == :unknown
+  expect map.box_state(least, most) == :occupied
+}
+
+test "one hit in a merged cube blocks only the boxes that have it" {
+  var map = cleared_room()
+  for _ in 0..2 { _ = map.add_scan(at(3, 4, 5), [at(3, 4, 5)]) }
+  expect map.box_state(at(-9, -9, -9), at(3, 4, 5)) == :occupied
+  expect map.box_state(at(-9, -9, -9), at(3, 4, 4)) == :free
+}
+
+// A few rays seldom make a cube uniform. So a step can also hit every cell of a box or sweep one
+// with rays, and the box's faces are mostly on those of blocks. These are counted in cells.
+type Step = rays(Near, FewPoints) | fill(Corner, Corner) | sweep(Corner, Corner)
+type FewPoints = List<Near> where it.size <= 5
+
+table Face  | index: Int {
+  far_below | -8
+  below     | -1
+  above     | 0
+  inside    | 3
+  far_above | 7
+}
+
+data Corner { x: Face, y: Face, z: Face }
+
+fn Corner.point(self, size: Int) -> Point {
+  point(@x.index * size, @y.index * size, @z.index * size)
+}
 
 fn Step.scans(self, size: Int) -> List<(Point, List<Point>)> {
   match self {
     :rays(sensor, ends) => [(sensor.point(), ends.map(end => end.point()))]
-    :fill(a, b) => [(a.point(), corners_between(a.point(), b.point(), size))]
-    :sweep(a, b) => corners_between(a.point(), Point { ..b.point(), x: i32(a.x) }, size)
-      .map(from => (from, [Point { ..from, x: i32(b.x) }]))
+    :fill(a, b) => corners_between(a.point(size), b.point(size), size).map(end => (end, [end]))
+    :sweep(a, b) => {
+      (first, last) = (a.point(size), b.point(size))
+      corners_between(first, Point { ..last, x: first.x }, size)
+        .map(from => (from, [Point { ..from, x: last.x + i32(size) }]))
+    }
   }
 }
 
@@ -63,20 +110,32 @@ fn corners_between(a: Point, b: Point, size: Int) -> List<Point> {
   model.box_cells(a, b, size).map(cell => point(cell.x * size, cell.y * size, cell.z * size))
 }
 
+// Small weights reach their bounds quickly.
+type Small = i32 where 1 <= it <= 3
+type Steps = List<Step> where it.size <= 5
+
+data History { size: Small, is_short_range: Bool, hit: Small, floor: Small, steps: Steps }
+
 // Plays the same scans into the library and the model.
 fn History.play(self) -> (OccupancyMap, Grid) {
-  size = @size + 3
+  (size, range) = (@size, i32(if @is_short_range { 10 } else { 100 }))
   var map = OccupancyMap(Settings {
     cell_size: size,
-    range: @range,
+    range,
     hit_weight: @hit,
     pass_weight: 1,
     min_evidence: -@floor,
     max_evidence: 2,
   })
 
-  var grid = Grid { size, range: @range, hit: @hit, pass: 1, lowest: -@floor, highest: 2 }
-  for step in @steps {
+  var grid = Grid { size, range, hit: @hit, pass: 1, lowest: -@floor, highest: 2 }
+
+  // Every history starts from some free space that has merged, so that queries are often clear.
+  start = Step.sweep(
+    Corner { x: :far_below, y: :far_below, z: :above },
+    Corner { x: :far_above, y: :far_above, z: :far_above },
+  )
+  for step in [start] + @steps {
     for (sensor, points) in step.scans(size) {
       _ = map.add_scan(sensor, points)
       grid.add_scan(sensor, points)
@@ -87,13 +146,23 @@ fn History.play(self) -> (OccupancyMap, Grid) {
 }
 
 // The corners of a box with a margin around all that a History can touch.
-const lowest = Point { x: -20, y: -20, z: -20 }
-const highest = Point { x: 20, y: 20, z: 20 }
+fn History.bounds(self) -> (Point, Point) {
+  reach = 10 * @size + 4
+  (point(-reach, -reach, -reach), point(reach, reach, reach))
+}
 
 test "every cell has the model's evidence" (history: History) {
   (map, grid) = history.play()
-  for corner in corners_between(lowest, highest, grid.size) {
+  (low, high) = history.bounds()
+  for corner in corners_between(low, high, grid.size) {
     expect map.evidence_at(corner).map(total => Int(total))
       == grid.evidence.get(model.cell_at(corner, grid.size))
+  }
+}
+
+test "a box has the model's state" (history: History, boxes: [(Near, Near)]) {
+  (map, grid) = history.play()
+  for (a, b) in boxes {
+    expect map.box_state(a.point(), b.point()) == grid.box_state(a.point(), b.point())
   }
 }

@@ -23,6 +23,11 @@ pub fn state_of(evidence: Evidence?) -> State {
   if total < 0 { :free } else { :occupied }
 }
 
+// The state of two spaces together.
+pub fn worse(a: State, b: State) -> State {
+  if a == :occupied or b == :free { a } else { b }
+}
+
 pub spec fn Weights.allows(self, evidence: Evidence?) -> Bool {
   if evidence is some(total) { @lowest <= total <= @highest } else { true }
 }

@@ -32,6 +32,28 @@ pub fn index_of(position: i32, cell_size: CellSize) -> Index {
   Int(position).floor_div(cell_size)
 }
 
+// The cells from `low` to `high`, including both.
+pub data CellBox { low: Cell, high: Cell } where low.x <= high.x, low.y <= high.y, low.z <= high.z
+
+// The box that has these cells at any two of its opposite corners.
+pub fn CellBox.between(a: Cell, b: Cell) -> CellBox {
+  CellBox { low: lower_corner(a, b), high: upper_corner(a, b) }
+}
+
+// The cells that are in both boxes, if there are any.
+pub fn CellBox.overlap(self, other: CellBox) -> CellBox? {
+  (low, high) = (upper_corner(@low, other.low), lower_corner(@high, other.high))
+  if low.x <= high.x and low.y <= high.y and low.z <= high.z { CellBox { low, high } } else { none }
+}
+
+fn lower_corner(a: Cell, b: Cell) -> Cell {
+  Cell { x: min(a.x, b.x), y: min(a.y, b.y), z: min(a.z, b.z) }
+}
+
+fn upper_corner(a: Cell, b: Cell) -> Cell {
+  Cell { x: max(a.x, b.x), y: max(a.y, b.y), z: max(a.z, b.z) }
+}
+
 // Cells are stored and updated in blocks, which are cubes of this many cells on an edge.
 pub const block_size = 8
 pub const block_volume = block_size * block_size * block_size

@@ -1,5 +1,6 @@
 // A slow, plain version of the library, for tests to compare it with. It calls none of its code.
 
+import ./evidence { State }
 import ./grid { Cell, Point }
 
 pub fn point(x: Int, y: Int, z: Int) -> Point { Point { x: i32(x), y: i32(y), z: i32(z) } }
@@ -90,4 +91,14 @@ pub fn Grid.add_scan(edit self, sensor: Point, points: [Point]) {
     total = (@evidence.get(touched) else 0) + if is_hit { @hit } else { -@pass }
     @evidence[touched] = total.clamp(@lowest, @highest)
   }
+}
+
+pub fn Grid.state(self, of: Cell) -> State {
+  total = @evidence.get(of) else return :unknown
+  if total >= 0 { :occupied } else { :free }
+}
+
+pub fn Grid.box_state(self, a: Point, b: Point) -> State {
+  states = box_cells(a, b, @size).map(inside => @state(inside))
+  if states.has(:occupied) { :occupied } else if states.has(:unknown) { :unknown } else { :free }
 }

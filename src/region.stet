@@ -1,6 +1,6 @@
 // The cubes of the grid that the tree's nodes stand for.
 
-import ./grid { Cell, min_index }
+import ./grid { Cell, CellBox, min_index }
 
 // One of a cube's eight halves. Bits 0, 1 and 2 say whether it's the upper half in x, y and z.
 pub type Octant = Int where 0 <= it < 8
@@ -10,6 +10,11 @@ pub data Region { low: Cell, size: Int }
 
 // Every cell that there is.
 pub const world = Region { low: Cell { x: min_index, y: min_index, z: min_index }, size: 1 << 32 }
+
+pub fn Region.box(self) -> CellBox {
+  span = @size - 1
+  CellBox { low: @low, high: Cell { x: @low.x + span, y: @low.y + span, z: @low.z + span } }
+}
 
 pub fn Region.child(self, octant: Octant) -> Region {
   half = @size / 2

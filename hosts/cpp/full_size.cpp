@@ -8,6 +8,10 @@
 #include "warehouse.hpp"
 
 using octree::Point;
+using octree::State;
+
+const Point everywhere_low{INT32_MIN, INT32_MIN, INT32_MIN};
+const Point everywhere_high{INT32_MAX, INT32_MAX, INT32_MAX};
 
 template <class Work>
 static double milliseconds(Work work) {
@@ -35,6 +39,23 @@ int main() {
     for (Point point : points) CHECK(map.evidence_at(point).value() >= 0);
   });
   std::printf("%.2f us for a cell's evidence\n", 1000 * reading / points.size());
+
+  const int queries = 9'000;
+  const double boxing = milliseconds([&] {
+    for (int x = 5'000; x < 5'000 + 10 * queries; x += 10) {
+      CHECK(map.box_state({x, -500, 200}, {x + 1'000, 500, 2'200}) == State::free);
+    }
+  });
+  std::printf("%.1f us for a box of 1 x 1 x 2 m\n", 1000 * boxing / queries);
+
+  // No ray can see into a rack.
+  for (const auto &rack : building.racks) {
+    const auto inset = [](const warehouse::Vector &corner, int by) {
+      return Point{int(corner[0]) + by, int(corner[1]) + by, int(corner[2]) + by};
+    };
+    CHECK(map.box_state(inset(rack.low, 100), inset(rack.high, -100)) == State::unknown);
+  }
+  CHECK(map.box_state(everywhere_low, everywhere_high) == State::occupied);
 
   rusage usage{};
   getrusage(RUSAGE_SELF, &usage);

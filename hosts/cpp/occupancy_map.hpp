@@ -19,6 +19,12 @@ namespace octree {
 using Point = octree_Point;
 using Settings = octree_Settings;
 
+enum class State : octree_State {
+  free = octree_State_free,
+  unknown = octree_State_unknown,
+  occupied = octree_State_occupied,
+};
+
 inline Settings default_settings() { return octree_default_settings(); }
 
 // Several threads may call the const methods at once, but not while another is in add_scan.
@@ -50,6 +56,10 @@ class OccupancyMap {
     const auto evidence = octree_OccupancyMap_evidence_at(map_.get(), &point);
     if (!evidence.is_some) return std::nullopt;
     return evidence.value;
+  }
+
+  State box_state(Point corner, Point opposite) const {
+    return static_cast<State>(octree_OccupancyMap_box_state(map_.get(), &corner, &opposite));
   }
 
  private:

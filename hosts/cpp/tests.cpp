@@ -8,6 +8,7 @@
 
 using octree::OccupancyMap;
 using octree::Point;
+using octree::State;
 
 static std::string refusal(std::int32_t octree::Settings::*field) {
   auto settings = octree::default_settings();
@@ -42,6 +43,14 @@ static void a_hit_outweighs_passing_rays() {
   CHECK(map.evidence_at({1000, 0, 0}) == std::nullopt);
 }
 
+static void a_box_has_its_worst_state() {
+  OccupancyMap map;
+  map.add_scan({0, 0, 0}, {{900, 0, 0}});
+  CHECK(map.box_state({0, 0, 0}, {899, 99, 99}) == State::free);
+  CHECK(map.box_state({0, 0, 0}, {899, 100, 99}) == State::unknown);
+  CHECK(map.box_state({0, 0, 0}, {900, 100, 99}) == State::occupied);
+}
+
 static void a_map_can_be_moved() {
   OccupancyMap first, second;
   first.add_scan({0, 0, 0}, {{400, 0, 0}});
@@ -54,6 +63,7 @@ static void a_map_can_be_moved() {
 int main() {
   bad_settings_throw();
   a_hit_outweighs_passing_rays();
+  a_box_has_its_worst_state();
   a_map_can_be_moved();
   std::puts("The C++ tests passed.");
 }
