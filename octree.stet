@@ -3,7 +3,8 @@
 
 import ./src/clearance
 import ./src/evidence { Evidence, State, Weights }
-import ./src/grid { CellBox, CellSize, Point, cell_of }
+import ./src/grid { CellBox, CellSize, Point, cell_of, center_of }
+import ./src/ray { Walk }
 import ./src/scan { Scan, Sensor }
 import ./src/tree { Tree }
 
@@ -79,6 +80,16 @@ export fn OccupancyMap.evidence_at(self, point: Point) -> Evidence? {
 // are.
 export fn OccupancyMap.box_state(self, corner: Point, opposite: Point) -> State {
   clearance.box_state(@tree, @box(corner, opposite))
+}
+
+// A cell that isn't known to be clear. Its state is occupied or unknown.
+pub data Obstacle { center: Point, state: State }
+
+// Returns the first cell that isn't free on the line, including the cells of both ends. So the
+// result is none only if the whole line is clear.
+export fn OccupancyMap.first_obstacle(self, from: Point, to: Point) -> Obstacle? {
+  (cell, state) = try clearance.first_obstacle(@tree, Walk(from, to, @cell_size))
+  Obstacle { center: center_of(cell, @cell_size), state }
 }
 
 fn OccupancyMap.box(self, corner: Point, opposite: Point) -> CellBox {

@@ -75,6 +75,29 @@ test "one hit in a merged cube blocks only the boxes that have it" {
   expect map.box_state(at(-9, -9, -9), at(3, 4, 4)) == :free
 }
 
+test "a line stops at the first cell that's occupied or unknown" {
+  map = cleared_room()
+  expect map.first_obstacle(at(-16, -16, -16), at(15, 15, 15)) == none
+  expect map.first_obstacle(at(0), at(99)) == Obstacle { center: at(16), state: :occupied }
+  expect map.first_obstacle(at(0), at(-17)) == Obstacle { center: at(-17), state: :unknown }
+  expect map.first_obstacle(at(16), at(0)) == Obstacle { center: at(16), state: :occupied }
+  expect map.first_obstacle(at(0), at(0)) == none
+}
+
+test "a line can't slip through a diagonal wall" {
+  var map = cleared_room()
+  wall = List.filled_by(21, i => at(i - 10, 11 - i))
+  for hit in wall { _ = map.add_scan(hit, [hit]) }
+  expect map.first_obstacle(at(-5, -5), at(5, 5))?.state == :occupied
+  expect map.first_obstacle(at(5, 5), at(-5, -5))?.state == :occupied
+}
+
+test "an obstacle in an outermost cell is given by a point in that cell" {
+  map = new_map()
+  expect map.first_obstacle(most, least) == Obstacle { center: most, state: :unknown }
+  expect map.first_obstacle(least, most) == Obstacle { center: least, state: :unknown }
+}
+
 // A few rays seldom make a cube uniform. So a step can also hit every cell of a box or sweep one
 // with rays, and the box's faces are mostly on those of blocks. These are counted in cells.
 type Step = rays(Near, FewPoints) | fill(Corner, Corner) | sweep(Corner, Corner)
@@ -164,5 +187,13 @@ test "a box has the model's state" (history: History, boxes: [(Near, Near)]) {
   (map, grid) = history.play()
   for (a, b) in boxes {
     expect map.box_state(a.point(), b.point()) == grid.box_state(a.point(), b.point())
+  }
+}
+
+test "a line has the model's first obstacle" (history: History, lines: [(Near, Near)]) {
+  (map, grid) = history.play()
+  for (a, b) in lines {
+    expect map.first_obstacle(a.point(), b.point()).map(found => (found.center, found.state))
+      == grid.first_obstacle(a.point(), b.point())
   }
 }

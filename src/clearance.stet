@@ -2,7 +2,8 @@
 
 import ./block { Block }
 import ./evidence { State, state_of, worse }
-import ./grid { Cell, CellBox, slot_of }
+import ./grid { Cell, CellBox, corner_of, slot_of }
+import ./ray { Walk }
 import ./region { Region, world }
 import ./tree { Node, Tree }
 
@@ -37,4 +38,20 @@ fn block_state(block: Block, box: CellBox) -> State {
   }
 
   worst
+}
+
+// The first cell on the line that isn't free, and its state.
+pub fn first_obstacle(tree: Tree, line: Walk) -> (Cell, State)? {
+  var walk = line
+  loop {
+    corner = corner_of(walk.cell)
+    leaf = tree.leaf_at(corner)
+    while corner_of(walk.cell) == corner {
+      state = state_of(leaf.evidence_in_leaf(walk.cell))
+      if state != :free { return (walk.cell, state) }
+      if walk.is_done() { return none }
+
+      walk.step()
+    }
+  }
 }

@@ -32,6 +32,20 @@ pub fn index_of(position: i32, cell_size: CellSize) -> Index {
   Int(position).floor_div(cell_size)
 }
 
+// The middle of a cell, rounded down. If that's past the range of a Point, which can happen in the
+// outermost cells, this is the nearest Point to it.
+pub fn center_of(cell: Cell, cell_size: CellSize) -> Point {
+  Point {
+    x: middle_of(cell.x, cell_size),
+    y: middle_of(cell.y, cell_size),
+    z: middle_of(cell.z, cell_size),
+  }
+}
+
+fn middle_of(index: Index, cell_size: CellSize) -> i32 {
+  i32((index * cell_size + cell_size / 2).clamp(i32.min_value(), i32.max_value()))
+}
+
 // The cells from `low` to `high`, including both.
 pub data CellBox { low: Cell, high: Cell } where low.x <= high.x, low.y <= high.y, low.z <= high.z
 

@@ -102,3 +102,13 @@ pub fn Grid.box_state(self, a: Point, b: Point) -> State {
   states = box_cells(a, b, @size).map(inside => @state(inside))
   if states.has(:occupied) { :occupied } else if states.has(:unknown) { :unknown } else { :free }
 }
+
+pub fn Grid.center(self, of: Cell) -> Point {
+  point(of.x * @size + @size / 2, of.y * @size + @size / 2, of.z * @size + @size / 2)
+}
+
+pub fn Grid.first_obstacle(self, from: Point, to: Point) -> (Point, State)? {
+  cells = line_cells(from, to, @size)
+  found = try cells.first_where(crossed => @state(crossed) != :free)
+  (@center(found), @state(found))
+}

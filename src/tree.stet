@@ -13,21 +13,27 @@ pub type Tree { pub readonly root: Node }
 
 pub fn Tree.new() -> Tree { Tree { root: :uniform(none) } }
 
-pub fn Tree.evidence_at(self, cell: Cell) -> Evidence? { @root.evidence_at(world, cell) }
+pub fn Tree.evidence_at(self, cell: Cell) -> Evidence? { @leaf_at(cell).evidence_in_leaf(cell) }
+
+// The node that has this cell, and so all of its block. It's never a split.
+pub fn Tree.leaf_at(self, cell: Cell) -> read Node { @root.leaf_at(world, cell) }
 
 pub fn Tree.add(edit self, scan: Scan, weights: Weights) {
   for corner, marks in scan.blocks { @root.add(world, corner, marks, weights) }
 }
 
-fn Node.evidence_at(self, region: Region, cell: Cell) -> Evidence? {
+pub fn Node.evidence_in_leaf(self, cell: Cell) -> Evidence? {
   match self {
     :uniform(evidence) => evidence
     :block(block) => block.at(slot_of(cell))
-    :split(children) => {
-      octant = region.octant_of(cell)
-      children[octant].evidence_at(region.child(octant), cell)
-    }
+    :split(_) => panic("leaf_at never returns a split")
   }
+}
+
+fn Node.leaf_at(self, region: Region, cell: Cell) -> read Node {
+  :split(children) = self else return self
+  octant = region.octant_of(cell)
+  children[octant].leaf_at(region.child(octant), cell)
 }
 
 // Updates the block at `corner`, which is in this node's region.

@@ -48,6 +48,14 @@ int main() {
   });
   std::printf("%.1f us for a box of 1 x 1 x 2 m\n", 1000 * boxing / queries);
 
+  const double lining = milliseconds([&] {
+    for (int i = 0; i < queries; i++) {
+      const auto found = map.first_obstacle({1'000, i % 500, 1'000}, {200'000, 0, 1'000 + i % 999});
+      CHECK(found.value().state == State::occupied && found->center.x == 100'050);
+    }
+  });
+  std::printf("%.1f us for a line of 100 m\n", 1000 * lining / queries);
+
   // No ray can see into a rack.
   for (const auto &rack : building.racks) {
     const auto inset = [](const warehouse::Vector &corner, int by) {

@@ -25,6 +25,12 @@ enum class State : octree_State {
   occupied = octree_State_occupied,
 };
 
+// A cell that isn't known to be clear. Its state is occupied or unknown.
+struct Obstacle {
+  Point center;
+  State state;
+};
+
 inline Settings default_settings() { return octree_default_settings(); }
 
 // Several threads may call the const methods at once, but not while another is in add_scan.
@@ -60,6 +66,12 @@ class OccupancyMap {
 
   State box_state(Point corner, Point opposite) const {
     return static_cast<State>(octree_OccupancyMap_box_state(map_.get(), &corner, &opposite));
+  }
+
+  std::optional<Obstacle> first_obstacle(Point from, Point to) const {
+    const auto found = octree_OccupancyMap_first_obstacle(map_.get(), &from, &to);
+    if (!found.is_some) return std::nullopt;
+    return Obstacle{found.value.center, static_cast<State>(found.value.state)};
   }
 
  private:

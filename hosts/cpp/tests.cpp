@@ -10,6 +10,8 @@ using octree::OccupancyMap;
 using octree::Point;
 using octree::State;
 
+static bool same(Point a, Point b) { return a.x == b.x && a.y == b.y && a.z == b.z; }
+
 static std::string refusal(std::int32_t octree::Settings::*field) {
   auto settings = octree::default_settings();
   settings.*field = 0;
@@ -51,6 +53,18 @@ static void a_box_has_its_worst_state() {
   CHECK(map.box_state({0, 0, 0}, {900, 100, 99}) == State::occupied);
 }
 
+static void a_line_stops_where_space_is_not_free() {
+  OccupancyMap map;
+  map.add_scan({0, 0, 0}, {{900, 0, 0}});
+  CHECK(!map.first_obstacle({0, 0, 0}, {899, 0, 0}));
+
+  const auto ahead = map.first_obstacle({0, 0, 0}, {INT32_MAX, 0, 0}).value();
+  CHECK(ahead.state == State::occupied && same(ahead.center, {950, 50, 50}));
+
+  const auto behind = map.first_obstacle({0, 0, 0}, {INT32_MIN, 0, 0}).value();
+  CHECK(behind.state == State::unknown && same(behind.center, {-50, 50, 50}));
+}
+
 static void a_map_can_be_moved() {
   OccupancyMap first, second;
   first.add_scan({0, 0, 0}, {{400, 0, 0}});
@@ -64,6 +78,7 @@ int main() {
   bad_settings_throw();
   a_hit_outweighs_passing_rays();
   a_box_has_its_worst_state();
+  a_line_stops_where_space_is_not_free();
   a_map_can_be_moved();
   std::puts("The C++ tests passed.");
 }
