@@ -6,6 +6,7 @@ import ./src/evidence { Evidence, State, Weights }
 import ./src/grid { CellBox, CellSize, Point, cell_of, center_of }
 import ./src/ray { Walk }
 import ./src/scan { Scan, Sensor }
+import ./src/survey
 import ./src/tree { Tree }
 
 pub data Settings {
@@ -90,6 +91,12 @@ pub data Obstacle { center: Point, state: State }
 export fn OccupancyMap.first_obstacle(self, from: Point, to: Point) -> Obstacle? {
   (cell, state) = try clearance.first_obstacle(@tree, Walk(from, to, @cell_size))
   Obstacle { center: center_of(cell, @cell_size), state }
+}
+
+// Returns the edge of unexplored space, as the centers of the free cells in the box that share a
+// face with an unknown cell. That cell may be outside the box.
+export fn OccupancyMap.frontier(self, corner: Point, opposite: Point) -> List<Point> {
+  survey.frontier(@tree, @box(corner, opposite)).map(cell => center_of(cell, @cell_size))
 }
 
 fn OccupancyMap.box(self, corner: Point, opposite: Point) -> CellBox {

@@ -98,6 +98,25 @@ test "an obstacle in an outermost cell is given by a point in that cell" {
   expect map.first_obstacle(least, most) == Obstacle { center: least, state: :unknown }
 }
 
+test "a room's frontier is its surface, apart from where it has a wall" {
+  map = cleared_room()
+  expect map.frontier(least, most).size == 32 * 32 * 32 - 31 * 30 * 30
+  expect map.frontier(at(-15, -15, -15), at(99, 14, 14)) == []
+  expect map.frontier(at(-16), at(16)) == [at(-16)]
+  expect new_map().frontier(least, most) == []
+}
+
+test "past the last position there's only unknown space" {
+  var map = OccupancyMap(Settings { ..default_settings(), cell_size: 1 })
+  for y in -1..=1 {
+    for z in -1..=1 {
+      _ = map.add_scan(point(most.x, y, z), [point(most.x - 3, y, z)])
+    }
+  }
+
+  expect map.frontier(point(0, 0, 0), point(most.x, 0, 0)) == [point(most.x, 0, 0)]
+}
+
 // A few rays seldom make a cube uniform. So a step can also hit every cell of a box or sweep one
 // with rays, and the box's faces are mostly on those of blocks. These are counted in cells.
 type Step = rays(Near, FewPoints) | fill(Corner, Corner) | sweep(Corner, Corner)
@@ -196,4 +215,13 @@ test "a line has the model's first obstacle" (history: History, lines: [(Near, N
     expect map.first_obstacle(a.point(), b.point()).map(found => (found.center, found.state))
       == grid.first_obstacle(a.point(), b.point())
   }
+}
+
+fn in_order(points: [Point]) -> List<Point> { points.sorted_by(one => (one.x, one.y, one.z)) }
+
+test "the frontier is the model's" (history: History, a: Near, b: Near) {
+  (map, grid) = history.play()
+  (low, high) = history.bounds()
+  expect in_order(map.frontier(least, most)) == grid.frontier(low, high)
+  expect in_order(map.frontier(a.point(), b.point())) == grid.frontier(a.point(), b.point())
 }

@@ -40,3 +40,5 @@ pub simd fn Block.is_uniform(self) -> Bool {
   first = @bytes[0]
   @bytes.all(byte => byte == first)
 }
+
+pub simd fn Block.has_unknown(self) -> Bool { @bytes.any(byte => byte == no_evidence) }

@@ -112,3 +112,18 @@ pub fn Grid.first_obstacle(self, from: Point, to: Point) -> (Point, State)? {
   found = try cells.first_where(crossed => @state(crossed) != :free)
   (@center(found), @state(found))
 }
+
+pub fn Grid.frontier(self, a: Point, b: Point) -> List<Point> {
+  box_cells(a, b, @size)
+    .filter(inside => @state(inside) == :free and @touches_unknown(inside))
+    .map(edge => @center(edge))
+}
+
+fn Grid.touches_unknown(self, of: Cell) -> Bool {
+  Cell { x, y, z } = of
+  [-1, 1].any(
+    step => [cell(x + step, y, z), cell(x, y + step, z), cell(x, y, z + step)].any(
+      beside => not @evidence.has(beside)
+    )
+  )
+}

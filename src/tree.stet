@@ -30,6 +30,14 @@ pub fn Node.evidence_in_leaf(self, cell: Cell) -> Evidence? {
   }
 }
 
+pub fn Node.has_unknown(self) -> Bool {
+  match self {
+    :uniform(evidence) => evidence is none
+    :block(block) => block.has_unknown()
+    :split(children) => children.any(child => child.has_unknown())
+  }
+}
+
 fn Node.leaf_at(self, region: Region, cell: Cell) -> read Node {
   :split(children) = self else return self
   octant = region.octant_of(cell)

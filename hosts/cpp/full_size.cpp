@@ -67,5 +67,12 @@ int main() {
 
   rusage usage{};
   getrusage(RUSAGE_SELF, &usage);
-  std::printf("%ld MB of memory at most\n", usage.ru_maxrss / 1024);
+  std::printf("%ld MB of memory at most, so far\n", usage.ru_maxrss / 1024);
+
+  std::vector<Point> frontier;
+  const double listing =
+      milliseconds([&] { frontier = map.frontier(everywhere_low, everywhere_high); });
+  std::printf("%.0f ms for the whole frontier, of %zu cells\n", listing, frontier.size());
+  CHECK(!frontier.empty());
+  for (Point cell : frontier) CHECK(map.box_state(cell, cell) == State::free);
 }

@@ -74,7 +74,18 @@ class OccupancyMap {
     return Obstacle{found.value.center, static_cast<State>(found.value.state)};
   }
 
+  std::vector<Point> frontier(Point corner, Point opposite) const {
+    return into_vector(octree_OccupancyMap_frontier(map_.get(), &corner, &opposite));
+  }
+
  private:
+  static std::vector<Point> into_vector(octree_PointList list) {
+    // The list is freed even if the copy throws.
+    const auto drop = [](octree_PointList *owned) { octree_drop_PointList(owned); };
+    const std::unique_ptr<octree_PointList, decltype(drop)> owner(&list, drop);
+    return std::vector<Point>(list.data, list.data + list.size);
+  }
+
   static const char *describe(octree_BadSetting setting) {
     switch (setting) {
       case octree_BadSetting_cell_size: return "cell_size must be from 1 to 1,000,000";

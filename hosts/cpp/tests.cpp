@@ -65,6 +65,15 @@ static void a_line_stops_where_space_is_not_free() {
   CHECK(behind.state == State::unknown && same(behind.center, {-50, 50, 50}));
 }
 
+static void the_frontier_is_free_space_beside_unknown() {
+  OccupancyMap map;
+  CHECK(map.frontier({-999, -999, -999}, {999, 999, 999}).empty());
+
+  map.add_scan({0, 0, 0}, {{200, 0, 0}});
+  const auto cells = map.frontier({-999, -999, -999}, {999, 999, 999});
+  CHECK(cells.size() == 2 && same(cells[0], {50, 50, 50}) && same(cells[1], {150, 50, 50}));
+}
+
 static void a_map_can_be_moved() {
   OccupancyMap first, second;
   first.add_scan({0, 0, 0}, {{400, 0, 0}});
@@ -79,6 +88,7 @@ int main() {
   a_hit_outweighs_passing_rays();
   a_box_has_its_worst_state();
   a_line_stops_where_space_is_not_free();
+  the_frontier_is_free_space_beside_unknown();
   a_map_can_be_moved();
   std::puts("The C++ tests passed.");
 }
