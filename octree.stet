@@ -99,6 +99,11 @@ export fn OccupancyMap.frontier(self, corner: Point, opposite: Point) -> List<Po
   survey.frontier(@tree, @box(corner, opposite)).map(cell => center_of(cell, @cell_size))
 }
 
+// Returns the centers of the occupied cells in the box, for a viewer to draw.
+export fn OccupancyMap.occupied_cells(self, corner: Point, opposite: Point) -> List<Point> {
+  survey.occupied(@tree, @box(corner, opposite)).map(cell => center_of(cell, @cell_size))
+}
+
 fn OccupancyMap.box(self, corner: Point, opposite: Point) -> CellBox {
   CellBox.between(cell_of(corner, @cell_size), cell_of(opposite, @cell_size))
 }

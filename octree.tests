@@ -225,3 +225,25 @@ test "the frontier is the model's" (history: History, a: Near, b: Near) {
   expect in_order(map.frontier(least, most)) == grid.frontier(low, high)
   expect in_order(map.frontier(a.point(), b.point())) == grid.frontier(a.point(), b.point())
 }
+
+test "the occupied cells are the model's" (history: History, a: Near, b: Near) {
+  (map, grid) = history.play()
+  (low, high) = history.bounds()
+  expect in_order(map.occupied_cells(least, most)) == grid.occupied_cells(low, high)
+  expect in_order(map.occupied_cells(a.point(), b.point()))
+    == grid.occupied_cells(a.point(), b.point())
+}
+
+test "merging changes no list, or its order" {
+  merged = cleared_room()
+
+  // Another ray gives some cells of each cube more evidence, but leaves every state as it was.
+  var split = cleared_room()
+  for y in [-3, 3] {
+    for z in [-3, 3] { _ = split.add_scan(at(-16, y, z), [at(16, y, z)]) }
+  }
+
+  expect merged.tree.root != split.tree.root
+  expect merged.frontier(least, most) == split.frontier(least, most)
+  expect merged.occupied_cells(least, most) == split.occupied_cells(least, most)
+}

@@ -127,3 +127,7 @@ fn Grid.touches_unknown(self, of: Cell) -> Bool {
     )
   )
 }
+
+pub fn Grid.occupied_cells(self, a: Point, b: Point) -> List<Point> {
+  box_cells(a, b, @size).filter(inside => @state(inside) == :occupied).map(hit => @center(hit))
+}

@@ -18,6 +18,16 @@ pub fn frontier(tree: Tree, box: CellBox) -> List<Cell> {
   found
 }
 
+pub fn occupied(tree: Tree, box: CellBox) -> List<Cell> {
+  var found = List<Cell>()
+  for part in known_parts(tree, box) {
+    leaf = tree.leaf_at(part.low)
+    add_cells(edit found, part, cell => state_of(leaf.evidence_in_leaf(cell)) == :occupied)
+  }
+
+  found
+}
+
 fn add_cells(edit found: List<Cell>, box: CellBox, is_wanted: fn(Cell) -> Bool) {
   for z in box.low.z..=box.high.z {
     for y in box.low.y..=box.high.y {

@@ -78,6 +78,10 @@ class OccupancyMap {
     return into_vector(octree_OccupancyMap_frontier(map_.get(), &corner, &opposite));
   }
 
+  std::vector<Point> occupied_cells(Point corner, Point opposite) const {
+    return into_vector(octree_OccupancyMap_occupied_cells(map_.get(), &corner, &opposite));
+  }
+
  private:
   static std::vector<Point> into_vector(octree_PointList list) {
     // The list is freed even if the copy throws.

@@ -1,7 +1,9 @@
 // Calls the built library as a C++ program would.
 #include <cstdio>
 #include <string>
+#include <thread>
 #include <utility>
+#include <vector>
 
 #include "check.hpp"
 #include "occupancy_map.hpp"
@@ -74,6 +76,24 @@ static void the_frontier_is_free_space_beside_unknown() {
   CHECK(cells.size() == 2 && same(cells[0], {50, 50, 50}) && same(cells[1], {150, 50, 50}));
 }
 
+static void several_threads_can_read_one_map() {
+  OccupancyMap map;
+  map.add_scan({0, 0, 0}, {{900, 0, 0}});
+
+  std::vector<std::thread> readers;
+  for (int i = 0; i < 4; i++) {
+    readers.emplace_back([&map] {
+      for (int round = 0; round < 1'000; round++) {
+        const auto cells = map.occupied_cells({-999, -999, -999}, {999, 999, 999});
+        CHECK(cells.size() == 1 && same(cells[0], {950, 50, 50}));
+        CHECK(map.frontier({-999, -999, -999}, {999, 999, 999}).size() == 9);
+        CHECK(map.box_state({0, 0, 0}, {899, 99, 99}) == State::free);
+      }
+    });
+  }
+  for (auto &reader : readers) reader.join();
+}
+
 static void a_map_can_be_moved() {
   OccupancyMap first, second;
   first.add_scan({0, 0, 0}, {{400, 0, 0}});
@@ -89,6 +109,7 @@ int main() {
   a_box_has_its_worst_state();
   a_line_stops_where_space_is_not_free();
   the_frontier_is_free_space_beside_unknown();
+  several_threads_can_read_one_map();
   a_map_can_be_moved();
   std::puts("The C++ tests passed.");
 }
