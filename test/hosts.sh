@@ -16,3 +16,9 @@ dist/tests
 
 compile full_size
 dist/full_size
+
+compile demo
+dist/demo > dist/demo.txt
+grep -qx "A truck can drive down the aisle." dist/demo.txt
+grep -qx "Across the racks: occupied at (4050, 3050, 1050) mm" dist/demo.txt
+grep -q "^Into the far bay: unknown" dist/demo.txt
