@@ -3,7 +3,7 @@
 
 import ./src/clearance
 import ./src/evidence { Evidence, State, Weights }
-import ./src/grid { CellBox, CellSize, Point, cell_of, center_of }
+import ./src/grid { Cell, CellBox, CellSize, Point, cell_of, center_of }
 import ./src/ray { Walk }
 import ./src/scan { Scan, Sensor }
 import ./src/survey
@@ -43,9 +43,32 @@ export fn default_settings() -> Settings {
 pub type BadSetting = cell_size | range | hit_weight | pass_weight | min_evidence | max_evidence
 
 pub type OccupancyMap { cell_size: CellSize, range: i32, weights: Weights, tree: Tree }
+  // Evidence stays within its bounds.
+  claim every cell: Cell { @weights.allows(@tree.holds(cell)) }
+
+spec fn OccupancyMap.has_settings(self, settings: Settings) -> Bool {
+  @cell_size == settings.cell_size
+    and @range == settings.range
+    and @weights.hit == settings.hit_weight
+    and @weights.pass == settings.pass_weight
+    and @weights.lowest == settings.min_evidence
+    and @weights.highest == settings.max_evidence
+}
 
 // Makes a map in which all space is unknown.
 export fn OccupancyMap.new(settings: Settings) -> OccupancyMap fails BadSetting {
+  claim succeeds
+    == (1 <= settings.cell_size <= 1_000_000
+      and settings.range >= 1
+      and 1 <= settings.hit_weight <= 127
+      and 1 <= settings.pass_weight <= 127
+      and -127 <= settings.min_evidence <= -1
+      and 1 <= settings.max_evidence <= 127)
+  claim if succeeds { result.has_settings(settings) }
+  claim if succeeds {
+    every cell: Cell { result.tree.holds(cell) is none }
+  }
+
   cell_size = CellSize.of(settings.cell_size) else fail :cell_size
   if settings.range <= 0 { fail :range }
   if not 1 <= settings.hit_weight <= 127 { fail :hit_weight }
@@ -73,6 +96,8 @@ export fn OccupancyMap.add_scan(edit self, sensor: Point, points: [Point]) -> Si
 
 // Returns the evidence in the cell that has this point, or none if no ray has touched that cell.
 export fn OccupancyMap.evidence_at(self, point: Point) -> Evidence? {
+  claim result == @tree.holds(cell_of(point, @cell_size))
+
   @tree.evidence_at(cell_of(point, @cell_size))
 }
 

@@ -15,12 +15,18 @@ fn unpack(byte: i8) -> Evidence? {
 }
 
 pub fn Block.filled(evidence: Evidence?) -> Block {
+  claim every slot: Slot { result.at(slot) == evidence }
+
   Block { bytes: [pack(evidence); block_volume] }
 }
 
 pub fn Block.at(self, slot: Slot) -> Evidence? { unpack(@bytes[slot]) }
 
 pub simd fn Block.add(edit self, marks: Marks, weights: Weights) {
+  claim every slot: Slot {
+    @at(slot) == weights.updated((old self).at(slot), marks[slot])
+  }
+
   for slot in 0..block_volume {
     @bytes[slot] = updated_byte(@bytes[slot], marks[slot], weights)
   }
@@ -37,6 +43,10 @@ inline fn updated_byte(byte: i8, mark: Mark, weights: Weights) -> i8 {
 }
 
 pub simd fn Block.is_uniform(self) -> Bool {
+  claim if result {
+    every slot: Slot { @at(slot) == @at(0) }
+  }
+
   first = @bytes[0]
   @bytes.all(byte => byte == first)
 }

@@ -19,6 +19,10 @@ pub data Cell { x: Index, y: Index, z: Index }
 
 // A point on the face between two cells belongs to the higher one.
 pub fn cell_of(point: Point, cell_size: CellSize) -> Cell {
+  claim result.x * cell_size <= point.x < (result.x + 1) * cell_size
+  claim result.y * cell_size <= point.y < (result.y + 1) * cell_size
+  claim result.z * cell_size <= point.z < (result.z + 1) * cell_size
+
   Cell {
     x: index_of(point.x, cell_size),
     y: index_of(point.y, cell_size),
@@ -26,7 +30,7 @@ pub fn cell_of(point: Point, cell_size: CellSize) -> Cell {
   }
 }
 
-pub fn index_of(position: i32, cell_size: CellSize) -> Index {
+fn index_of(position: i32, cell_size: CellSize) -> Index {
   claim result * cell_size <= position < (result + 1) * cell_size
 
   Int(position).floor_div(cell_size)
@@ -48,6 +52,10 @@ fn middle_of(index: Index, cell_size: CellSize) -> i32 {
 
 // The cells from `low` to `high`, including both.
 pub data CellBox { low: Cell, high: Cell } where low.x <= high.x, low.y <= high.y, low.z <= high.z
+
+pub spec fn CellBox.has(self, cell: Cell) -> Bool {
+  @low.x <= cell.x <= @high.x and @low.y <= cell.y <= @high.y and @low.z <= cell.z <= @high.z
+}
 
 // The box that has these cells at any two of its opposite corners.
 pub fn CellBox.between(a: Cell, b: Cell) -> CellBox {

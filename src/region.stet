@@ -1,15 +1,25 @@
 // The cubes of the grid that the tree's nodes stand for.
 
-import ./grid { Cell, CellBox, min_index }
+import ./grid { Cell, CellBox, block_size, corner_of, max_index, min_index }
 
 // One of a cube's eight halves. Bits 0, 1 and 2 say whether it's the upper half in x, y and z.
 pub type Octant = Int where 0 <= it < 8
 
-// A cube that's `size` cells long on each edge.
+// A cube of whole blocks, which is `size` cells long on each edge.
 pub data Region { low: Cell, size: Int }
+  where block_size <= size <= 1 << 32,
+    size.is_power_of_two(),
+    corner_of(low) == low,
+    max(low.x, max(low.y, low.z)) + size - 1 <= max_index
 
 // Every cell that there is.
 pub const world = Region { low: Cell { x: min_index, y: min_index, z: min_index }, size: 1 << 32 }
+
+pub spec fn Region.has(self, cell: Cell) -> Bool {
+  @low.x <= cell.x < @low.x + @size
+    and @low.y <= cell.y < @low.y + @size
+    and @low.z <= cell.z < @low.z + @size
+}
 
 pub fn Region.box(self) -> CellBox {
   span = @size - 1
@@ -17,6 +27,13 @@ pub fn Region.box(self) -> CellBox {
 }
 
 pub fn Region.child(self, octant: Octant) -> Region {
+  require @size > block_size
+
+  claim result.size * 2 == @size
+  claim every cell: Cell {
+    result.has(cell) == (@has(cell) and @octant_of(cell) == octant)
+  }
+
   half = @size / 2
   low = Cell {
     x: @low.x + if (octant & 1) != 0 { half } else { 0 },

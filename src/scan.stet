@@ -35,6 +35,13 @@ pub type Scan {
   // How many points were too far away to count as hits.
   pub readonly out_of_range: Size,
 }
+  claim every corner, _ in @blocks { corner_of(corner) == corner }
+
+pub spec fn Scan.mark_at(self, cell: Cell) -> Mark { mark_in(@blocks, cell) }
+
+pub spec fn mark_in(blocks: Map<Cell, Marks>, cell: Cell) -> Mark {
+  if blocks.get(corner_of(cell)) is some(marks) { marks[slot_of(cell)] } else { :untouched }
+}
 
 pub fn Scan.new(sensor: Sensor, points: [Point], cell_size: CellSize) -> Scan {
   reach = Reach(sensor, cell_size)

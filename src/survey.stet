@@ -77,7 +77,8 @@ fn beyond(cell: Cell, face: Face, distance: u8) -> Cell? {
 }
 
 // The leaves of one block and of the block beyond each face, so that its cells need no search.
-type Surroundings { corner: Cell, leaf: read Node, beside: List<read Node> }
+type Surroundings { corner: Cell, leaf: read Node, beside: List<read Node> } where beside.size == 6
+  claim @leaf is not :split(_) and every leaf in @beside { leaf is not :split(_) }
 
 const unknown_leaf = Node.uniform(none)
 

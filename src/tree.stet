@@ -3,26 +3,92 @@
 
 import ./block { Block }
 import ./evidence { Evidence, Weights }
-import ./grid { Cell, block_size, slot_of }
+import ./grid { Cell, block_size, corner_of, slot_of }
 import ./region { Region, world }
 import ./scan { Marks, Scan }
 
 pub type Node = uniform(Evidence?) | block(Box<Block>) | split(Box<[Node; 8]>)
 
+// Only a cube of a block's size is a block, and only a larger one is split.
+pub spec fn Node.fits(self, size: Int) -> Bool {
+  match self {
+    :uniform(_) => true
+    :block(_) => size == block_size
+    :split(children) => size > block_size and every child in children { child.fits(size / 2) }
+  }
+}
+
+// What a node means: the evidence that it gives to each cell of its region.
+pub spec fn Node.holds(self, region: Region, cell: Cell) -> Evidence? {
+  match self {
+    :uniform(evidence) => evidence
+    :block(block) => block.at(slot_of(cell))
+    :split(children) => {
+      if region.size == block_size { return none }
+
+      octant = region.octant_of(cell)
+      children[octant].holds(region.child(octant), cell)
+    }
+  }
+}
+
 pub type Tree { pub readonly root: Node }
+  claim @root.fits(world.size)
 
-pub fn Tree.new() -> Tree { Tree { root: :uniform(none) } }
+pub spec fn Tree.holds(self, cell: Cell) -> Evidence? { @root.holds(world, cell) }
 
-pub fn Tree.evidence_at(self, cell: Cell) -> Evidence? { @leaf_at(cell).evidence_in_leaf(cell) }
+pub fn Tree.new() -> Tree {
+  claim every cell: Cell { result.holds(cell) is none }
+
+  Tree { root: :uniform(none) }
+}
+
+pub fn Tree.evidence_at(self, cell: Cell) -> Evidence? {
+  claim result == @holds(cell)
+
+  @leaf_at(cell).evidence_in_leaf(cell)
+}
 
 // The node that has this cell, and so all of its block. It's never a split.
-pub fn Tree.leaf_at(self, cell: Cell) -> read Node { @root.leaf_at(world, cell) }
+pub fn Tree.leaf_at(self, cell: Cell) -> read Node {
+  claim @has_leaf(result, cell)
+
+  @root.leaf_at(world, cell)
+}
+
+// Whether this leaf has the tree's evidence for the whole block that the cell is in.
+pub spec fn Tree.has_leaf(self, leaf: Node, cell: Cell) -> Bool {
+  leaf is not :split(_) and every other: Cell {
+    if corner_of(other) == corner_of(cell) { leaf.holds(world, other) == @holds(other) }
+  }
+}
 
 pub fn Tree.add(edit self, scan: Scan, weights: Weights) {
-  for corner, marks in scan.blocks { @root.add(world, corner, marks, weights) }
+  claim every cell: Cell {
+    @holds(cell) == weights.updated((old self).holds(cell), scan.mark_at(cell))
+  }
+
+  for corner, marks in scan.blocks {
+    invariant @root.fits(world.size)
+    invariant every cell: Cell {
+      before = (old self).holds(cell)
+      @root.holds(world, cell)
+        == if _rest.has(corner_of(cell)) {
+          before
+        } else {
+          weights.updated(before, scan.mark_at(cell))
+        }
+    }
+
+    @root.add(world, corner, marks, weights)
+  }
 }
 
 pub fn Node.evidence_in_leaf(self, cell: Cell) -> Evidence? {
+  proved require self is not :split(_)
+
+  claim result == @holds(world, cell)
+
   match self {
     :uniform(evidence) => evidence
     :block(block) => block.at(slot_of(cell))
@@ -39,6 +105,13 @@ pub fn Node.has_unknown(self) -> Bool {
 }
 
 fn Node.leaf_at(self, region: Region, cell: Cell) -> read Node {
+  proved require @fits(region.size)
+
+  claim result is not :split(_)
+  claim every other: Cell {
+    if corner_of(other) == corner_of(cell) { result.holds(world, other) == @holds(region, other) }
+  }
+
   :split(children) = self else return self
   octant = region.octant_of(cell)
   children[octant].leaf_at(region.child(octant), cell)
@@ -46,6 +119,21 @@ fn Node.leaf_at(self, region: Region, cell: Cell) -> read Node {
 
 // Updates the block at `corner`, which is in this node's region.
 fn Node.add(edit self, region: Region, corner: Cell, marks: Marks, weights: Weights) {
+  proved require @fits(region.size) and region.has(corner) and corner_of(corner) == corner
+
+  claim @fits(region.size)
+  claim every cell: Cell {
+    if region.has(cell) {
+      before = (old self).holds(region, cell)
+      @holds(region, cell)
+        == if corner_of(cell) == corner {
+          weights.updated(before, marks[slot_of(cell)])
+        } else {
+          before
+        }
+    }
+  }
+
   @divide(region)
   if edit self is :block(block) { block.add(marks, weights) }
   if edit self is :split(children) {
@@ -58,6 +146,10 @@ fn Node.add(edit self, region: Region, corner: Cell, marks: Marks, weights: Weig
 
 // Gives a uniform node parts that can be changed separately.
 fn Node.divide(edit self, region: Region) {
+  claim self is not :uniform(_)
+  claim if (old self).fits(region.size) { @fits(region.size) }
+  claim every cell: Cell { @holds(region, cell) == (old self).holds(region, cell) }
+
   :uniform(evidence) = self else return
   self = if region.size == block_size {
     :block(Box.of(Block.filled(evidence)))
@@ -68,6 +160,13 @@ fn Node.divide(edit self, region: Region) {
 
 // Makes a node uniform if its parts are all the same.
 fn Node.merge(edit self) {
+  claim every region: Region {
+    if (old self).fits(region.size) {
+      @fits(region.size)
+        and every cell: Cell { @holds(region, cell) == (old self).holds(region, cell) }
+    }
+  }
+
   match self {
     :uniform(_) => {}
     :block(block) => if block.is_uniform() { self = :uniform(block.at(0)) }
