@@ -3,7 +3,7 @@
 
 import ./src/clearance
 import ./src/evidence { Evidence, State, Weights }
-import ./src/grid { Cell, CellBox, CellSize, Point, cell_of, center_of }
+import ./src/grid { Cell, CellBox, CellSize, Point, cell_of, center_of, spans }
 import ./src/ray { Walk }
 import ./src/scan { Scan, Sensor }
 import ./src/survey
@@ -105,6 +105,14 @@ export fn OccupancyMap.evidence_at(self, point: Point) -> Evidence? {
 // occupied if any of its cells is, or else unknown if any of them is, and free only if all of them
 // are.
 export fn OccupancyMap.box_state(self, corner: Point, opposite: Point) -> State {
+  claim (result == :free) == every cell: Cell {
+    if @box_has(corner, opposite, cell) { @tree.state(cell) == :free }
+  }
+
+  claim (result == :occupied) == any cell: Cell {
+    @box_has(corner, opposite, cell) and @tree.state(cell) == :occupied
+  }
+
   clearance.box_state(@tree, @box(corner, opposite))
 }
 
@@ -129,6 +137,15 @@ export fn OccupancyMap.occupied_cells(self, corner: Point, opposite: Point) -> L
   survey.occupied(@tree, @box(corner, opposite)).map(cell => center_of(cell, @cell_size))
 }
 
+// Whether a cell has any position of the box.
+spec fn OccupancyMap.box_has(self, corner: Point, opposite: Point, cell: Cell) -> Bool {
+  spans(corner.x, opposite.x, cell.x, @cell_size)
+    and spans(corner.y, opposite.y, cell.y, @cell_size)
+    and spans(corner.z, opposite.z, cell.z, @cell_size)
+}
+
 fn OccupancyMap.box(self, corner: Point, opposite: Point) -> CellBox {
+  claim every cell: Cell { result.has(cell) == @box_has(corner, opposite, cell) }
+
   CellBox.between(cell_of(corner, @cell_size), cell_of(opposite, @cell_size))
 }

@@ -1,23 +1,54 @@
 // Answers whether some space is clear.
 
 import ./block { Block }
-import ./evidence { State, state_of, worse }
+import ./evidence { State, severity, state_of, worse }
 import ./grid { Cell, CellBox, corner_of, slot_of }
 import ./ray { Walk }
 import ./region { Region, world }
 import ./tree { Node, Tree }
 
 // The worst state of any cell in the box.
-pub fn box_state(tree: Tree, box: CellBox) -> State { node_state(tree.root, world, box) }
+pub fn box_state(tree: Tree, box: CellBox) -> State {
+  claim every cell: Cell {
+    if box.has(cell) { severity(tree.state(cell)) <= severity(result) }
+  }
+
+  claim result == :free or any cell: Cell { box.has(cell) and tree.state(cell) == result }
+
+  node_state(tree.root, world, box)
+}
 
 fn node_state(node: Node, region: Region, box: CellBox) -> State {
+  proved require node.fits(region.size)
+
+  claim every cell: Cell {
+    if box.has(cell) and region.has(cell) {
+      severity(state_of(node.holds(region, cell))) <= severity(result)
+    }
+  }
+
+  claim result == :free or any cell: Cell {
+    box.has(cell) and region.has(cell) and state_of(node.holds(region, cell)) == result
+  }
+
   shared = box.overlap(region.box()) else return :free
+  prove box.has(shared.low) and region.has(shared.low)
   match node {
     :uniform(evidence) => state_of(evidence)
     :block(block) => block_state(block, shared)
     :split(children) => {
       var worst = State.free
       for octant, child in children {
+        invariant every cell: Cell {
+          if box.has(cell) and region.has(cell) and region.octant_of(cell) < octant {
+            severity(state_of(node.holds(region, cell))) <= severity(worst)
+          }
+        }
+
+        invariant worst == :free or any cell: Cell {
+          box.has(cell) and region.has(cell) and state_of(node.holds(region, cell)) == worst
+        }
+
         worst = worse(worst, node_state(child, region.child(octant), box))
         if worst == :occupied { break }
       }
@@ -28,16 +59,44 @@ fn node_state(node: Node, region: Region, box: CellBox) -> State {
 }
 
 fn block_state(block: Block, box: CellBox) -> State {
+  claim every cell: Cell {
+    if box.has(cell) {
+      severity(state_of(block.at(slot_of(cell)))) <= severity(result)
+    }
+  }
+
+  claim result == :free or any cell: Cell {
+    box.has(cell) and state_of(block.at(slot_of(cell))) == result
+  }
+
   var worst = State.free
-  for z in box.low.z..=box.high.z {
-    for y in box.low.y..=box.high.y {
-      for x in box.low.x..=box.high.x {
+  for z in box.low.z..box.high.z + 1 {
+    invariant is_worst_before(worst, block, box, box.low.x, box.low.y, z)
+
+    for y in box.low.y..box.high.y + 1 {
+      invariant is_worst_before(worst, block, box, box.low.x, y, z)
+
+      for x in box.low.x..box.high.x + 1 {
+        invariant is_worst_before(worst, block, box, x, y, z)
+
         worst = worse(worst, state_of(block.at(slot_of(Cell { x, y, z }))))
       }
     }
   }
 
   worst
+}
+
+spec fn is_worst_before(worst: State, block: Block, box: CellBox, x: Int, y: Int, z: Int) -> Bool {
+  covers = every cell: Cell {
+    if box.has(cell) and cell.is_before(x, y, z) {
+      severity(state_of(block.at(slot_of(cell)))) <= severity(worst)
+    }
+  }
+
+  covers
+    and (worst == :free
+      or any cell: Cell { box.has(cell) and state_of(block.at(slot_of(cell))) == worst })
 }
 
 // The first cell on the line that isn't free, and its state.

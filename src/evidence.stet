@@ -28,6 +28,15 @@ pub fn worse(a: State, b: State) -> State {
   if a == :occupied or b == :free { a } else { b }
 }
 
+// From the best state to the worst.
+pub spec fn severity(state: State) -> Int {
+  match state {
+    :free => 0
+    :unknown => 1
+    :occupied => 2
+  }
+}
+
 pub spec fn Weights.allows(self, evidence: Evidence?) -> Bool {
   if evidence is some(total) { @lowest <= total <= @highest } else { true }
 }

@@ -17,6 +17,11 @@ pub type Index = Int where min_index <= it <= max_index
 // One of the map's smallest cubes, by its place in the grid.
 pub data Cell { x: Index, y: Index, z: Index }
 
+// The order in which loops over z, y and x visit cells.
+pub spec fn Cell.is_before(self, x: Int, y: Int, z: Int) -> Bool {
+  @z < z or (@z == z and (@y < y or (@y == y and @x < x)))
+}
+
 // A point on the face between two cells belongs to the higher one.
 pub fn cell_of(point: Point, cell_size: CellSize) -> Cell {
   claim result.x * cell_size <= point.x < (result.x + 1) * cell_size
@@ -34,6 +39,11 @@ fn index_of(position: i32, cell_size: CellSize) -> Index {
   claim result * cell_size <= position < (result + 1) * cell_size
 
   Int(position).floor_div(cell_size)
+}
+
+// Along one axis, whether the cell at `index` has any position from `a` to `b`.
+pub spec fn spans(a: Int, b: Int, index: Int, cell_size: Int) -> Bool {
+  index * cell_size <= max(a, b) and min(a, b) < (index + 1) * cell_size
 }
 
 // The middle of a cell, rounded down. If that's past the range of a Point, which can happen in the

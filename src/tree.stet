@@ -2,7 +2,7 @@
 // merged into one node, from the size of a block upward.
 
 import ./block { Block }
-import ./evidence { Evidence, Weights }
+import ./evidence { Evidence, State, Weights, state_of }
 import ./grid { Cell, block_size, corner_of, slot_of }
 import ./region { Region, world }
 import ./scan { Marks, Scan }
@@ -36,6 +36,8 @@ pub type Tree { pub readonly root: Node }
   claim @root.fits(world.size)
 
 pub spec fn Tree.holds(self, cell: Cell) -> Evidence? { @root.holds(world, cell) }
+
+pub spec fn Tree.state(self, cell: Cell) -> State { state_of(@holds(cell)) }
 
 pub fn Tree.new() -> Tree {
   claim every cell: Cell { result.holds(cell) is none }
