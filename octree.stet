@@ -4,7 +4,7 @@
 import ./src/clearance
 import ./src/evidence { Evidence, State, Weights }
 import ./src/grid { Cell, CellBox, CellSize, Point, cell_of, center_of, spans }
-import ./src/ray { Walk }
+import ./src/line { Line }
 import ./src/scan { Scan, Sensor }
 import ./src/survey
 import ./src/tree { Tree }
@@ -122,7 +122,7 @@ pub data Obstacle { center: Point, state: State }
 // Returns the first cell that isn't free on the line, including the cells of both ends. So the
 // result is none only if the whole line is clear.
 export fn OccupancyMap.first_obstacle(self, from: Point, to: Point) -> Obstacle? {
-  (cell, state) = try clearance.first_obstacle(@tree, Walk(from, to, @cell_size))
+  (cell, state) = try clearance.first_obstacle(@tree, Line { from, to, cell_size: @cell_size })
   Obstacle { center: center_of(cell, @cell_size), state }
 }
 

@@ -3,6 +3,7 @@
 import ./block { Block }
 import ./evidence { State, severity, state_of, worse }
 import ./grid { Cell, CellBox, corner_of, slot_of }
+import ./line { Line }
 import ./ray { Walk }
 import ./region { Region, world }
 import ./tree { Node, Tree }
@@ -100,8 +101,8 @@ spec fn is_worst_before(worst: State, block: Block, box: CellBox, x: Int, y: Int
 }
 
 // The first cell on the line that isn't free, and its state.
-pub fn first_obstacle(tree: Tree, line: Walk) -> (Cell, State)? {
-  var walk = line
+pub fn first_obstacle(tree: Tree, line: Line) -> (Cell, State)? {
+  var walk = Walk(line)
   loop {
     corner = corner_of(walk.cell)
     leaf = tree.leaf_at(corner)

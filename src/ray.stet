@@ -1,15 +1,15 @@
-// Walks a straight line through the grid, one cell at a time, in exact whole numbers.
-//
-// Each step crosses one face, so a line can't slip between two cells that share only an edge. Where
-// it meets an edge or a corner exactly, it goes as if it were moved a hair toward +x, a finer hair
-// toward +y and a finer one still toward +z. So it has the same cells in both directions.
+// Walks a straight line through the grid, one face at a time, in exact whole numbers.
 
-import ./grid { Cell, CellSize, Point, cell_of }
+part ray_proofs
+
+import ./grid { Cell, CellSize, Index, cell_of }
+import ./line { Line, Slab }
 
 // The line's movement along one axis. `stride` is its length there times the size of a cell.
 type Axis { direction: Int, stride: Int }
 
 pub type Walk {
+  pub readonly line: Line,
   pub readonly cell: Cell,
   pub readonly last: Cell,
   x: Axis,
@@ -20,14 +20,40 @@ pub type Walk {
   x_after_z: Int,
   y_after_z: Int,
 }
+  claim @line.crosses(@cell) and @last == cell_of(@line.to, @line.cell_size)
+  claim @x.follows(@line.x(@cell)) and @y.follows(@line.y(@cell)) and @z.follows(@line.z(@cell))
+  claim @x_after_y == @line.x(@cell).lag(@line.y(@cell))
+  claim @x_after_z == @line.x(@cell).lag(@line.z(@cell))
+  claim @y_after_z == @line.y(@cell).lag(@line.z(@cell))
 
-// Starts in the cell of `from`.
-pub fn Walk.new(from: Point, to: Point, cell_size: CellSize) -> Walk {
+// Whether the walk is at this cell, or will come to it.
+pub spec fn Walk.has_ahead(self, cell: Cell) -> Bool {
+  @line.crosses(cell) and @line.is_in_order(@cell, cell)
+}
+
+// Starts in the cell of the line's `from`.
+pub fn Walk.new(line: Line) -> Walk {
+  claim result.line == line and result.cell == cell_of(line.from, line.cell_size)
+  claim every cell: Cell { result.has_ahead(cell) == line.crosses(cell) }
+
+  Line { from, to, cell_size } = line
   cell = cell_of(from, cell_size)
-  x = Start(from.x, to.x, cell_size)
-  y = Start(from.y, to.y, cell_size)
-  z = Start(from.z, to.z, cell_size)
+  x = Start(from.x, to.x, cell.x, cell_size)
+  y = Start(from.y, to.y, cell.y, cell_size)
+  z = Start(from.z, to.z, cell.z, cell_size)
+  proof first_slabs_meet(line.x(cell), line.y(cell))
+  proof first_slabs_meet(line.x(cell), line.z(cell))
+  proof first_slabs_meet(line.y(cell), line.z(cell))
+  prove every other: Cell {
+    if line.crosses(other) { line.is_in_order(cell, other) }
+  } by {
+    start_is_first(line.x(cell), other.x)
+    start_is_first(line.y(cell), other.y)
+    start_is_first(line.z(cell), other.z)
+  }
+
   Walk {
+    line,
     cell,
     last: cell_of(to, cell_size),
     x: Axis { direction: x.direction, stride: x.length * cell_size },
@@ -39,10 +65,25 @@ pub fn Walk.new(from: Point, to: Point, cell_size: CellSize) -> Walk {
   }
 }
 
-pub fn Walk.is_done(self) -> Bool { @cell == @last }
+pub fn Walk.is_done(self) -> Bool {
+  claim if result {
+    every cell: Cell { @has_ahead(cell) == (cell == @cell) }
+  }
+
+  @cell == @last
+}
 
 // Moves on to the next cell.
 pub inline fn Walk.step(edit self) {
+  proved require @cell != @last
+
+  claim @line == old @line
+  claim every cell: Cell {
+    @has_ahead(cell) == ((old self).has_ahead(cell) and cell != old @cell)
+  }
+
+  proof first_exit_is_next(@line, @cell)
+  proof no_cell_is_skipped(@line, @cell)
   if @x_after_y < 0 and @x_after_z < 0 {
     @cell.x += @x.direction
     @x_after_y += @y.stride
@@ -61,8 +102,8 @@ pub inline fn Walk.step(edit self) {
 // How the line begins along one axis. `gap` is the distance to the first face that it crosses.
 type Start { direction: Int, length: Int, gap: Int }
 
-fn Start.new(from: i32, to: i32, cell_size: CellSize) -> Start {
-  offset = Int(from).floor_mod(cell_size)
+fn Start.new(from: i32, to: i32, index: Index, cell_size: CellSize) -> Start {
+  offset = from - index * cell_size
   if to >= from {
     Start { direction: 1, length: Int(to) - from, gap: cell_size - offset }
   } else {

@@ -1,7 +1,8 @@
+import ./grid { Point }
 import ./model { Near, cell, point }
 
 fn cells(from: Point, to: Point, cell_size: CellSize) -> List<Cell> {
-  var walk = Walk(from, to, cell_size), seen: List<Cell> = [walk.cell]
+  var walk = Walk(Line { from, to, cell_size }), seen: List<Cell> = [walk.cell]
   while not walk.is_done() {
     walk.step()
     seen.push(walk.cell)

@@ -3,6 +3,7 @@
 
 import ./evidence { Mark }
 import ./grid { Cell, CellSize, Point, block_volume, cell_of, corner_of, slot_of }
+import ./line { Line }
 import ./ray { Walk }
 
 // The marks of one block, by slot. A ray needs a hash lookup only when it enters another block.
@@ -47,7 +48,7 @@ pub fn Scan.new(sensor: Sensor, points: [Point], cell_size: CellSize) -> Scan {
   reach = Reach(sensor, cell_size)
   var blocks = Map<Cell, Marks>(), out_of_range: Size = 0
   for point in points {
-    mark_ray(edit blocks, Walk(sensor.position, point, cell_size), reach)
+    mark_ray(edit blocks, Line { from: sensor.position, to: point, cell_size }, reach)
   }
 
   // The hits go in last, so that they replace the marks of the rays that passed through.
@@ -64,8 +65,8 @@ pub fn Scan.new(sensor: Sensor, points: [Point], cell_size: CellSize) -> Scan {
 }
 
 // Marks the cells that come before the ray's last one, as far as the sensor reaches.
-fn mark_ray(edit blocks: Map<Cell, Marks>, ray: Walk, reach: Reach) {
-  var walk = ray
+fn mark_ray(edit blocks: Map<Cell, Marks>, ray: Line, reach: Reach) {
+  var walk = Walk(ray)
 
   // A walk only ever gets farther from the sensor, so a ray that ends in reach needs no more tests.
   ends_in_reach = reach.has(walk.last)
