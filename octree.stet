@@ -89,6 +89,32 @@ export fn OccupancyMap.new(settings: Settings) -> OccupancyMap fails BadSetting 
 // Adds one scan, which has a ray from the sensor to each point. Returns how many of the points were
 // out of range. Their rays clear space as far as the range, and mark no obstacle.
 export fn OccupancyMap.add_scan(edit self, sensor: Point, points: [Point]) -> Size {
+  spec scanner = Sensor { position: sensor, range: old @range }
+
+  // Each cell is updated once, by its one mark, and no setting changes.
+  claim every cell: Cell {
+    @tree.holds(cell)
+      == @weights.updated((old @tree).holds(cell), scanner.mark(points, @cell_size, cell))
+  }
+
+  claim @cell_size == old @cell_size and @range == old @range and @weights == old @weights
+  claim result == points.count(point => not scanner.reaches(cell_of(point, @cell_size), @cell_size))
+
+  // Space that no ray crosses never becomes clear.
+  claim every cell: Cell {
+    if @tree.state(cell) == :free and (old @tree).state(cell) != :free {
+      any point in points { scanner.ray(point, @cell_size).crosses(cell) }
+    }
+  }
+
+  // With weights like the defaults, all that the sensor has just seen is an obstacle.
+  claim if @weights.hit + @weights.lowest >= 0 {
+    every point in points {
+      cell = cell_of(point, @cell_size)
+      if scanner.reaches(cell, @cell_size) { @tree.state(cell) == :occupied }
+    }
+  }
+
   scan = Scan(Sensor { position: sensor, range: @range }, points, @cell_size)
   @tree.add(scan, @weights)
   scan.out_of_range
@@ -122,6 +148,17 @@ pub data Obstacle { center: Point, state: State }
 // Returns the first cell that isn't free on the line, including the cells of both ends. So the
 // result is none only if the whole line is clear.
 export fn OccupancyMap.first_obstacle(self, from: Point, to: Point) -> Obstacle? {
+  spec line = Line { from, to, cell_size: @cell_size }
+
+  claim (result is none) == every cell: Cell {
+    if line.crosses(cell) { @tree.state(cell) == :free }
+  }
+
+  claim if result is some(found) {
+    cell = cell_of(found.center, @cell_size)
+    clearance.is_first_obstacle(@tree, line, cell) and found.state == @tree.state(cell)
+  }
+
   (cell, state) = try clearance.first_obstacle(@tree, Line { from, to, cell_size: @cell_size })
   Obstacle { center: center_of(cell, @cell_size), state }
 }

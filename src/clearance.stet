@@ -102,16 +102,39 @@ spec fn is_worst_before(worst: State, block: Block, box: CellBox, x: Int, y: Int
 
 // The first cell on the line that isn't free, and its state.
 pub fn first_obstacle(tree: Tree, line: Line) -> (Cell, State)? {
+  claim match result {
+    none => every cell: Cell {
+      if line.crosses(cell) { tree.state(cell) == :free }
+    }
+    some((cell, state)) => is_first_obstacle(tree, line, cell) and state == tree.state(cell)
+  }
+
   var walk = Walk(line)
   loop {
+    invariant walk.line == line and is_clear_behind(tree, walk)
+
     corner = corner_of(walk.cell)
     leaf = tree.leaf_at(corner)
     while corner_of(walk.cell) == corner {
+      invariant walk.line == line and is_clear_behind(tree, walk)
+
       state = state_of(leaf.evidence_in_leaf(walk.cell))
       if state != :free { return (walk.cell, state) }
       if walk.is_done() { return none }
 
       walk.step()
     }
+  }
+}
+
+pub spec fn is_first_obstacle(tree: Tree, line: Line, cell: Cell) -> Bool {
+  line.crosses(cell) and tree.state(cell) != :free and every other: Cell {
+    if line.crosses(other) and tree.state(other) != :free { line.is_in_order(cell, other) }
+  }
+}
+
+spec fn is_clear_behind(tree: Tree, walk: Walk) -> Bool {
+  every cell: Cell {
+    if walk.line.crosses(cell) and not walk.has_ahead(cell) { tree.state(cell) == :free }
   }
 }

@@ -17,6 +17,11 @@ pub type Index = Int where min_index <= it <= max_index
 // One of the map's smallest cubes, by its place in the grid.
 pub data Cell { x: Index, y: Index, z: Index }
 
+pub spec fn Cell.distance_squared(self, other: Cell) -> Int {
+  (x, y, z) = (@x - other.x, @y - other.y, @z - other.z)
+  x * x + y * y + z * z
+}
+
 // The order in which loops over z, y and x visit cells.
 pub spec fn Cell.is_before(self, x: Int, y: Int, z: Int) -> Bool {
   @z < z or (@z == z and (@y < y or (@y == y and @x < x)))
@@ -57,6 +62,10 @@ pub fn center_of(cell: Cell, cell_size: CellSize) -> Point {
 }
 
 fn middle_of(index: Index, cell_size: CellSize) -> i32 {
+  claim if spans(i32.min_value(), i32.max_value(), index, cell_size) {
+    index_of(result, cell_size) == index
+  }
+
   i32((index * cell_size + cell_size / 2).clamp(i32.min_value(), i32.max_value()))
 }
 

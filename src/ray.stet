@@ -44,14 +44,7 @@ pub fn Walk.new(line: Line) -> Walk {
   proof first_slabs_meet(line.x(cell), line.y(cell))
   proof first_slabs_meet(line.x(cell), line.z(cell))
   proof first_slabs_meet(line.y(cell), line.z(cell))
-  prove every other: Cell {
-    if line.crosses(other) { line.is_in_order(cell, other) }
-  } by {
-    start_is_first(line.x(cell), other.x)
-    start_is_first(line.y(cell), other.y)
-    start_is_first(line.z(cell), other.z)
-  }
-
+  proof no_cell_is_before_start(line)
   Walk {
     line,
     cell,

@@ -63,6 +63,18 @@ proof fn start_is_first(slab: Slab, index: Index) {
   claim if Slab { ..slab, index }.is_reached() { slab.precedes(index) }
 }
 
+pub proof fn no_cell_is_before_start(line: Line) {
+  spec first = cell_of(line.from, line.cell_size)
+
+  claim every cell: Cell {
+    if line.crosses(cell) { line.is_in_order(first, cell) }
+  } by {
+    start_is_first(line.x(first), cell.x)
+    start_is_first(line.y(first), cell.y)
+    start_is_first(line.z(first), cell.z)
+  }
+}
+
 // While the line is in the slab that it leaves first, it gets to no later slab on the other axis.
 proof fn one_slab_at_a_time(a: Slab, b: Slab, a_index: Index, b_index: Index) {
   require a.is_reached(), b.is_reached(), a.cell_size == b.cell_size

@@ -1,10 +1,12 @@
 // Works out what one scan did to each cell, before any of it goes into the map. A cell has one
 // mark, however many rays reach it, which is why a scan updates it only once.
 
+part scan_proofs
+
 import ./evidence { Mark }
 import ./grid { Cell, CellSize, Point, block_volume, cell_of, corner_of, slot_of }
 import ./line { Line }
-import ./ray { Walk }
+import ./ray { Walk, no_cell_is_before_start }
 
 // The marks of one block, by slot. A ray needs a hash lookup only when it enters another block.
 pub type Marks = [Mark; block_volume]
@@ -14,18 +16,42 @@ const no_marks: Marks = [Mark.untouched; block_volume]
 // Where the sensor is, and how far its readings are believed, in millimeters.
 pub data Sensor { position: Point, range: i32 }
 
+// Whether the cell's center is within range of the center of the sensor's cell.
+pub spec fn Sensor.reaches(self, cell: Cell, cell_size: CellSize) -> Bool {
+  cell_size * cell_size * cell.distance_squared(cell_of(@position, cell_size)) <= @range * @range
+}
+
+pub spec fn Sensor.ray(self, point: Point, cell_size: CellSize) -> Line {
+  Line { from: @position, to: point, cell_size }
+}
+
+// What a scan of these points does to a cell. Neither their order nor any repeats can matter.
+pub spec fn Sensor.mark(self, points: [Point], cell_size: CellSize, cell: Cell) -> Mark {
+  if not @reaches(cell, cell_size) { return :untouched }
+  if any point in points { cell_of(point, cell_size) == cell } { return :hit }
+  if any point in points { @ray(point, cell_size).crosses(cell) } { return :passed }
+  :untouched
+}
+
 // The cells whose centers are within the sensor's range of the center of its own cell. Going by
 // whole cells means that no ray can clear a cell in which another's hit was too far away to count.
 type Reach { center: Cell, radius_squared: Int }
 
 fn Reach.new(sensor: Sensor, cell_size: CellSize) -> Reach {
+  claim result.center == cell_of(sensor.position, cell_size)
+  claim every cell: Cell { result.covers(cell) == sensor.reaches(cell, cell_size) }
+
   Reach {
     center: cell_of(sensor.position, cell_size),
     radius_squared: Int(sensor.range) * sensor.range / (cell_size * cell_size),
   }
 }
 
+spec fn Reach.covers(self, cell: Cell) -> Bool { cell.distance_squared(@center) <= @radius_squared }
+
 fn Reach.has(self, cell: Cell) -> Bool {
+  claim result == @covers(cell)
+
   (x, y, z) = (i128(cell.x - @center.x), i128(cell.y - @center.y), i128(cell.z - @center.z))
   x * x + y * y + z * z <= @radius_squared
 }
@@ -36,7 +62,7 @@ pub type Scan {
   // How many points were too far away to count as hits.
   pub readonly out_of_range: Size,
 }
-  claim every corner, _ in @blocks { corner_of(corner) == corner }
+  claim has_only_corners(@blocks)
 
 pub spec fn Scan.mark_at(self, cell: Cell) -> Mark { mark_in(@blocks, cell) }
 
@@ -45,39 +71,108 @@ pub spec fn mark_in(blocks: Map<Cell, Marks>, cell: Cell) -> Mark {
 }
 
 pub fn Scan.new(sensor: Sensor, points: [Point], cell_size: CellSize) -> Scan {
+  claim every cell: Cell { result.mark_at(cell) == sensor.mark(points, cell_size, cell) }
+  claim result.out_of_range
+    == points.count(point => not sensor.reaches(cell_of(point, cell_size), cell_size))
+
   reach = Reach(sensor, cell_size)
   var blocks = Map<Cell, Marks>(), out_of_range: Size = 0
-  for point in points {
+  for done, point in points {
+    invariant has_only_corners(blocks)
+    invariant every cell: Cell {
+      is_passed = any earlier in points[..done] {
+        passes(sensor.ray(earlier, cell_size), reach, cell)
+      }
+
+      mark_in(blocks, cell) == if is_passed { :passed } else { :untouched }
+    }
+
     mark_ray(edit blocks, Line { from: sensor.position, to: point, cell_size }, reach)
   }
 
   // The hits go in last, so that they replace the marks of the rays that passed through.
-  for point in points {
-    cell = cell_of(point, cell_size)
-    if reach.has(cell) {
-      blocks.get_or_insert_by(corner_of(cell), () => no_marks)[slot_of(cell)] = :hit
-    } else {
-      out_of_range += 1
+  spec passed = blocks
+  for done, point in points {
+    invariant has_only_corners(blocks)
+    invariant out_of_range
+      == points[..done].count(earlier => not sensor.reaches(cell_of(earlier, cell_size), cell_size))
+    invariant every cell: Cell {
+      is_hit = any earlier in points[..done] { cell_of(earlier, cell_size) == cell }
+      mark_in(blocks, cell)
+        == if is_hit and reach.covers(cell) { :hit } else { mark_in(passed, cell) }
     }
+
+    cell = cell_of(point, cell_size)
+    if reach.has(cell) { mark_hit(edit blocks, cell) } else { out_of_range += 1 }
   }
 
   Scan { blocks, out_of_range }
 }
 
+fn mark_hit(edit blocks: Map<Cell, Marks>, hit: Cell) {
+  claim if has_only_corners(old blocks) { has_only_corners(blocks) }
+  claim every cell: Cell {
+    mark_in(blocks, cell) == if cell == hit { :hit } else { mark_in(old blocks, cell) }
+  }
+
+  blocks.get_or_insert_by(corner_of(hit), () => no_marks)[slot_of(hit)] = :hit
+}
+
 // Marks the cells that come before the ray's last one, as far as the sensor reaches.
 fn mark_ray(edit blocks: Map<Cell, Marks>, ray: Line, reach: Reach) {
+  proved require reach.center == cell_of(ray.from, ray.cell_size), has_only_corners(blocks)
+
+  claim has_only_corners(blocks)
+  claim every cell: Cell {
+    mark_in(blocks, cell)
+      == if passes(ray, reach, cell) { :passed } else { mark_in(old blocks, cell) }
+  }
+
   var walk = Walk(ray)
 
   // A walk only ever gets farther from the sensor, so a ray that ends in reach needs no more tests.
   ends_in_reach = reach.has(walk.last)
   while not walk.is_done() {
-    corner = corner_of(walk.cell)
-    edit marks = blocks.get_or_insert_by(corner, () => no_marks)
-    while not walk.is_done() and corner_of(walk.cell) == corner {
-      if not ends_in_reach and not reach.has(walk.cell) { return }
-
-      marks[slot_of(walk.cell)] = :passed
-      walk.step()
+    invariant walk.line == ray and has_only_corners(blocks)
+    invariant every cell: Cell {
+      mark_in(blocks, cell)
+        == if passes(ray, reach, cell) and not walk.has_ahead(cell) {
+          :passed
+        } else {
+          mark_in(old blocks, cell)
+        }
     }
+
+    edit marks = blocks.get_or_insert_by(corner_of(walk.cell), () => no_marks)
+    if not mark_block(edit marks, edit walk, reach, ends_in_reach) { return }
   }
+}
+
+// Walks until the ray ends or leaves its block. Returns false if it goes out of reach first.
+inline fn mark_block(
+  edit marks: Marks,
+  edit walk: Walk,
+  reach: Reach,
+  ends_in_reach: Bool,
+) -> Bool {
+  proved require reach.center == cell_of(walk.line.from, walk.line.cell_size)
+  proved require ends_in_reach == reach.covers(walk.last)
+
+  claim walk.line == old walk.line
+  claim is_marked_between(old walk, walk, old marks, marks, reach)
+  claim result or every cell: Cell { not (walk.has_ahead(cell) and reach.covers(cell)) }
+
+  corner = corner_of(walk.cell)
+  while not walk.is_done() and corner_of(walk.cell) == corner {
+    invariant walk.line == old walk.line
+    invariant is_marked_between(old walk, walk, old marks, marks, reach)
+
+    proof only_gets_farther(walk.line, walk.cell)
+    if not ends_in_reach and not reach.has(walk.cell) { return false }
+
+    marks[slot_of(walk.cell)] = :passed
+    walk.step()
+  }
+
+  true
 }
