@@ -1,6 +1,9 @@
 // A sparse map of free, occupied and unknown space, built from laser scans. Every position and
 // length is in whole millimeters.
 
+// A panic would abort the C++ program.
+must only panic explicitly
+
 import ./src/clearance
 import ./src/evidence { Evidence, State, Weights }
 import ./src/grid { Cell, CellBox, CellSize, Point, cell_of, center_of, spans }

@@ -2,7 +2,7 @@
 
 part ray_proofs
 
-import ./grid { Cell, CellSize, Index, cell_of }
+import ./grid { Cell, CellSize, Index, cell_of, max_cell_size }
 import ./line { Line, Slab }
 
 // The line's movement along one axis. `stride` is its length there times the size of a cell.
@@ -38,9 +38,9 @@ pub fn Walk.new(line: Line) -> Walk {
 
   Line { from, to, cell_size } = line
   cell = cell_of(from, cell_size)
-  x = Start(from.x, to.x, cell.x, cell_size)
-  y = Start(from.y, to.y, cell.y, cell_size)
-  z = Start(from.z, to.z, cell.z, cell_size)
+  x = Start(from.x, to.x, cell_size)
+  y = Start(from.y, to.y, cell_size)
+  z = Start(from.z, to.z, cell_size)
   proof first_slabs_meet(line.x(cell), line.y(cell))
   proof first_slabs_meet(line.x(cell), line.z(cell))
   proof first_slabs_meet(line.y(cell), line.z(cell))
@@ -93,18 +93,18 @@ pub inline fn Walk.step(edit self) {
 }
 
 // How the line begins along one axis. `gap` is the distance to the first face that it crosses.
-type Start { direction: Int, length: Int, gap: Int }
+type Start { direction: Int, length: u32, gap: u32 } where gap <= max_cell_size
 
-fn Start.new(from: i32, to: i32, index: Index, cell_size: CellSize) -> Start {
-  offset = from - index * cell_size
+fn Start.new(from: i32, to: i32, cell_size: CellSize) -> Start {
+  offset = Int(from).floor_mod(cell_size)
   if to >= from {
-    Start { direction: 1, length: Int(to) - from, gap: cell_size - offset }
+    Start { direction: 1, length: u32(Int(to) - from), gap: u32(cell_size - offset) }
   } else {
-    Start { direction: -1, length: Int(from) - to, gap: offset }
+    Start { direction: -1, length: u32(Int(from) - to), gap: u32(offset) }
   }
 }
 
 // Compares the times `gap / length` without dividing. The last term settles a tie.
 fn Start.lag_behind(self, other: Start) -> Int {
-  @gap * other.length - other.gap * @length - Int(@direction > 0)
+  Int(@gap) * other.length - Int(other.gap) * @length - Int(@direction > 0)
 }
