@@ -169,11 +169,21 @@ export fn OccupancyMap.first_obstacle(self, from: Point, to: Point) -> Obstacle?
 // Returns the edge of unexplored space, as the centers of the free cells in the box that share a
 // face with an unknown cell. That cell may be outside the box.
 export fn OccupancyMap.frontier(self, corner: Point, opposite: Point) -> List<Point> {
+  claim every cell: Cell {
+    result.any(center => cell_of(center, @cell_size) == cell)
+      == (@box_has(corner, opposite, cell) and survey.is_on_frontier(@tree, cell))
+  }
+
   survey.frontier(@tree, @box(corner, opposite)).map(cell => center_of(cell, @cell_size))
 }
 
 // Returns the centers of the occupied cells in the box, for a viewer to draw.
 export fn OccupancyMap.occupied_cells(self, corner: Point, opposite: Point) -> List<Point> {
+  claim every cell: Cell {
+    result.any(center => cell_of(center, @cell_size) == cell)
+      == (@box_has(corner, opposite, cell) and @tree.state(cell) == :occupied)
+  }
+
   survey.occupied(@tree, @box(corner, opposite)).map(cell => center_of(cell, @cell_size))
 }
 

@@ -118,7 +118,7 @@ pub fn first_obstacle(tree: Tree, line: Line) -> (Cell, State)? {
     while corner_of(walk.cell) == corner {
       invariant walk.line == line and is_clear_behind(tree, walk)
 
-      state = state_of(leaf.evidence_in_leaf(walk.cell))
+      state = state_of(leaf.at(walk.cell))
       if state != :free { return (walk.cell, state) }
       if walk.is_done() { return none }
 

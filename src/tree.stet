@@ -32,6 +32,25 @@ pub spec fn Node.holds(self, region: Region, cell: Cell) -> Evidence? {
   }
 }
 
+// A node that isn't split, borrowed so that the cells of one block can be read without a search.
+pub type Leaf = uniform(Evidence?) | block(read Block)
+
+pub fn Leaf.at(self, cell: Cell) -> Evidence? {
+  match self {
+    :uniform(evidence) => evidence
+    :block(block) => block.at(slot_of(cell))
+  }
+}
+
+pub fn Leaf.has_unknown(self) -> Bool {
+  claim result or every cell: Cell { @at(cell) is not none }
+
+  match self {
+    :uniform(evidence) => evidence is none
+    :block(block) => block.has_unknown()
+  }
+}
+
 pub type Tree { pub readonly root: Node }
   claim @root.fits(world.size)
 
@@ -48,20 +67,20 @@ pub fn Tree.new() -> Tree {
 pub fn Tree.evidence_at(self, cell: Cell) -> Evidence? {
   claim result == @holds(cell)
 
-  @leaf_at(cell).evidence_in_leaf(cell)
+  @leaf_at(cell).at(cell)
 }
 
-// The node that has this cell, and so all of its block. It's never a split.
-pub fn Tree.leaf_at(self, cell: Cell) -> read Node {
+// The leaf that has this cell, and so all of its block.
+pub fn Tree.leaf_at(self, cell: Cell) -> Leaf {
   claim @has_leaf(result, cell)
 
   @root.leaf_at(world, cell)
 }
 
 // Whether this leaf has the tree's evidence for the whole block that the cell is in.
-pub spec fn Tree.has_leaf(self, leaf: Node, cell: Cell) -> Bool {
-  leaf is not :split(_) and every other: Cell {
-    if corner_of(other) == corner_of(cell) { leaf.holds(world, other) == @holds(other) }
+pub spec fn Tree.has_leaf(self, leaf: Leaf, cell: Cell) -> Bool {
+  every other: Cell {
+    if corner_of(other) == corner_of(cell) { leaf.at(other) == @holds(other) }
   }
 }
 
@@ -86,37 +105,21 @@ pub fn Tree.add(edit self, scan: Scan, weights: Weights) {
   }
 }
 
-pub fn Node.evidence_in_leaf(self, cell: Cell) -> Evidence? {
-  proved require self is not :split(_)
-
-  claim result == @holds(world, cell)
-
-  match self {
-    :uniform(evidence) => evidence
-    :block(block) => block.at(slot_of(cell))
-    :split(_) => panic("leaf_at never returns a split")
-  }
-}
-
-pub fn Node.has_unknown(self) -> Bool {
-  match self {
-    :uniform(evidence) => evidence is none
-    :block(block) => block.has_unknown()
-    :split(children) => children.any(child => child.has_unknown())
-  }
-}
-
-fn Node.leaf_at(self, region: Region, cell: Cell) -> read Node {
+fn Node.leaf_at(self, region: Region, cell: Cell) -> Leaf {
   proved require @fits(region.size)
 
-  claim result is not :split(_)
   claim every other: Cell {
-    if corner_of(other) == corner_of(cell) { result.holds(world, other) == @holds(region, other) }
+    if corner_of(other) == corner_of(cell) { result.at(other) == @holds(region, other) }
   }
 
-  :split(children) = self else return self
-  octant = region.octant_of(cell)
-  children[octant].leaf_at(region.child(octant), cell)
+  match self {
+    :uniform(evidence) => :uniform(evidence)
+    :block(block) => :block(block)
+    :split(children) => {
+      octant = region.octant_of(cell)
+      children[octant].leaf_at(region.child(octant), cell)
+    }
+  }
 }
 
 // Updates the block at `corner`, which is in this node's region.
