@@ -4,6 +4,8 @@
 // finer hair toward +y and a finer one still toward +z. So it has the same cells in both
 // directions, and it can't slip between two cells that share only an edge.
 
+part line_proofs
+
 import ./grid { Cell, CellSize, Index, Point, spans }
 
 pub data Line { from: Point, to: Point, cell_size: CellSize }
@@ -60,51 +62,4 @@ pub spec fn Line.is_in_order(self, earlier: Cell, later: Cell) -> Bool {
 
 pub spec fn Slab.precedes(self, index: Int) -> Bool {
   if @to >= @from { @index <= index } else { @index >= index }
-}
-
-// Whether the point that's `share / whole` of the way along the line is in the slab, and not on a
-// face.
-spec fn Slab.has_inside(self, share: Int, whole: Int) -> Bool {
-  position = @from * whole + (@to - @from) * share
-  @index * @cell_size * whole < position < (@index + 1) * @cell_size * whole
-}
-
-// A check of `crosses` from the other side: no point of a line is inside a cell that it leaves out.
-pub proof fn no_point_is_missed(line: Line, cell: Cell, share: Int, whole: Int) {
-  require 0 <= share <= whole, whole > 0
-  require line.x(cell).has_inside(share, whole),
-    line.y(cell).has_inside(share, whole),
-    line.z(cell).has_inside(share, whole)
-
-  claim line.crosses(cell)
-
-  slabs_meet(line.x(cell), line.y(cell), share, whole)
-  slabs_meet(line.x(cell), line.z(cell), share, whole)
-  slabs_meet(line.y(cell), line.z(cell), share, whole)
-}
-
-proof fn slabs_meet(a: Slab, b: Slab, share: Int, whole: Int) {
-  require 0 <= share <= whole, whole > 0, a.cell_size == b.cell_size
-  require a.has_inside(share, whole), b.has_inside(share, whole)
-
-  claim a.is_reached() and b.is_reached() and a.meets(b)
-
-  is_between_faces(a, share, whole)
-  is_between_faces(b, share, whole)
-  spec size = a.cell_size
-  prove if a.length() > 0 and b.length() > 0 {
-    (a.exit() - size) * b.length() * whole
-        < a.length() * b.length() * share
-        < b.exit() * a.length() * whole
-      and (b.exit() - size) * a.length() * whole
-        < a.length() * b.length() * share
-        < a.exit() * b.length() * whole
-  }
-}
-
-proof fn is_between_faces(slab: Slab, share: Int, whole: Int) {
-  require 0 <= share <= whole, whole > 0, slab.has_inside(share, whole)
-
-  claim (slab.exit() - slab.cell_size) * whole < slab.length() * share < slab.exit() * whole
-  claim slab.is_reached()
 }
