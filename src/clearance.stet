@@ -33,7 +33,6 @@ fn node_state(node: Node, region: Region, box: CellBox) -> State {
   }
 
   shared = box.overlap(region.box()) else return :free
-  prove box.has(shared.low) and region.has(shared.low)
   match node {
     :uniform(evidence) => state_of(evidence)
     :block(block) => block_state(block, shared)
@@ -72,11 +71,7 @@ fn block_state(block: Block, box: CellBox) -> State {
 
   var worst = State.free
   for z in box.low.z..box.high.z + 1 {
-    invariant is_worst_before(worst, block, box, box.low.x, box.low.y, z)
-
     for y in box.low.y..box.high.y + 1 {
-      invariant is_worst_before(worst, block, box, box.low.x, y, z)
-
       for x in box.low.x..box.high.x + 1 {
         invariant is_worst_before(worst, block, box, x, y, z)
 
@@ -116,8 +111,6 @@ pub fn first_obstacle(tree: Tree, line: Line) -> (Cell, State)? {
     corner = corner_of(walk.cell)
     leaf = tree.leaf_at(corner)
     while corner_of(walk.cell) == corner {
-      invariant walk.line == line and is_clear_behind(tree, walk)
-
       state = state_of(leaf.at(walk.cell))
       if state != :free { return (walk.cell, state) }
       if walk.is_done() { return none }

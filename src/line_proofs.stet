@@ -18,6 +18,7 @@ pub proof fn no_point_is_missed(line: Line, cell: Cell, share: Int, whole: Int) 
 
   claim line.crosses(cell)
 
+  // The point is in all three slabs at once, so each pair of them meets.
   slabs_meet(line.x(cell), line.y(cell), share, whole)
   slabs_meet(line.x(cell), line.z(cell), share, whole)
   slabs_meet(line.y(cell), line.z(cell), share, whole)
@@ -31,15 +32,6 @@ proof fn slabs_meet(a: Slab, b: Slab, share: Int, whole: Int) {
 
   is_between_faces(a, share, whole)
   is_between_faces(b, share, whole)
-  spec size = a.cell_size
-  prove if a.length() > 0 and b.length() > 0 {
-    (a.exit() - size) * b.length() * whole
-        < a.length() * b.length() * share
-        < b.exit() * a.length() * whole
-      and (b.exit() - size) * a.length() * whole
-        < a.length() * b.length() * share
-        < a.exit() * b.length() * whole
-  }
 }
 
 proof fn is_between_faces(slab: Slab, share: Int, whole: Int) {
@@ -83,10 +75,11 @@ pub proof fn crossed_cell_is_touched(line: Line, cell: Cell) {
   stays_in(y, z, in_x)
   stays_in(z, x, in_y)
   stays_in(z, y, in_y)
+
+  // When the line enters the last of the three slabs, it has left none of them.
   is_touched(x, in_z)
   is_touched(y, in_z)
   is_touched(z, in_z)
-  prove line.touches(cell, in_z)
 }
 
 spec fn Slab.is_entered(self, time: Time) -> Bool {

@@ -52,9 +52,6 @@ proof fn ratios_are_ordered(a: Int, p: Int, b: Int, q: Int, c: Int, r: Int) {
   claim if a * q >= b * p and b * r >= c * q { a * r >= c * p }
   claim if a * q > b * p and b * r >= c * q { a * r > c * p }
   claim if a * q >= b * p and b * r > c * q { a * r > c * p }
-
-  prove (a * r - c * p) * q == (a * q - b * p) * r + (b * r - c * q) * p
-  prove (a * r - c * p) * b == (a * q - b * p) * c + (b * r - c * q) * a
 }
 
 proof fn start_is_first(slab: Slab, index: Index) {
@@ -69,6 +66,7 @@ pub proof fn no_cell_is_before_start(line: Line) {
   claim every cell: Cell {
     if line.crosses(cell) { line.is_in_order(first, cell) }
   } by {
+    // The same holds on each axis.
     start_is_first(line.x(first), cell.x)
     start_is_first(line.y(first), cell.y)
     start_is_first(line.z(first), cell.z)

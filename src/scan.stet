@@ -78,7 +78,6 @@ pub fn Scan.new(sensor: Sensor, points: [Point], cell_size: CellSize) -> Scan {
   reach = Reach(sensor, cell_size)
   var blocks = Map<Cell, Marks>(), out_of_range: Size = 0
   for done, point in points {
-    invariant has_only_corners(blocks)
     invariant every cell: Cell {
       is_passed = any earlier in points[..done] {
         passes(sensor.ray(earlier, cell_size), reach, cell)
@@ -93,7 +92,6 @@ pub fn Scan.new(sensor: Sensor, points: [Point], cell_size: CellSize) -> Scan {
   // The hits go in last, so that they replace the marks of the rays that passed through.
   spec passed = blocks
   for done, point in points {
-    invariant has_only_corners(blocks)
     invariant out_of_range
       == points[..done].count(earlier => not sensor.reaches(cell_of(earlier, cell_size), cell_size))
     invariant every cell: Cell {
@@ -164,7 +162,6 @@ inline fn mark_block(
 
   corner = corner_of(walk.cell)
   while not walk.is_done() and corner_of(walk.cell) == corner {
-    invariant walk.line == old walk.line
     invariant is_marked_between(old walk, walk, old marks, marks, reach)
 
     proof only_gets_farther(walk.line, walk.cell)

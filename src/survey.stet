@@ -75,18 +75,7 @@ fn add_cells(edit found: List<Cell>, box: CellBox, is_wanted: pure fn(Cell) -> B
   }
 
   for z in box.low.z..box.high.z + 1 {
-    invariant every cell: Cell {
-      found.has(cell)
-        == ((old found).has(cell) or (box.has(cell) and cell.z < z and is_wanted(cell)))
-    }
-
     for y in box.low.y..box.high.y + 1 {
-      invariant every cell: Cell {
-        found.has(cell)
-          == ((old found).has(cell)
-            or (box.has(cell) and cell.is_before(box.low.x, y, z) and is_wanted(cell)))
-      }
-
       for x in box.low.x..box.high.x + 1 {
         invariant every cell: Cell {
           found.has(cell)
@@ -128,7 +117,6 @@ fn add_known_parts(edit parts: List<CellBox>, node: Node, region: Region, box: C
   if region.size == block_size { return parts.push(shared) }
 
   for octant in 0..8 {
-    invariant every part in parts { is_part_of(part, box) }
     invariant every cell: Cell {
       is_known = box.has(cell) and region.has(cell) and node.holds(region, cell) is not none
       if (is_known and region.octant_of(cell) < octant) or is_in_any(old parts, cell) {

@@ -45,7 +45,5 @@ proof fn surroundings_are_enough(tree: Tree, around: Surroundings, cell: Cell) {
       (around.state_beyond(cell, face) == :unknown)
         == is_unknown(tree, cell.x + face.x, cell.y + face.y, cell.z + face.z)
     }
-  } by {
-    cases face
   }
 }
