@@ -15,7 +15,8 @@ import ./src/tree { Tree }
 pub data Settings {
   // The edge of the smallest cube, from 1 to 1,000,000.
   cell_size: i32,
-  // How far the sensor's readings are believed. A scan changes nothing beyond this.
+  // How far the sensor's readings are believed. A scan changes nothing beyond this, so it also
+  // limits what one scan can cost: up to about 180 MB at 300 cells, and 6 GB at 1,000.
   range: i32,
   // The evidence that a hit adds to a cell, from 1 to 127.
   hit_weight: i32,
@@ -27,14 +28,14 @@ pub data Settings {
   max_evidence: i32,
 }
 
-// Cells of 10 cm and a range of 100 m. One hit blocks a cell however long it has been clear, and
+// Cells of 10 cm and a range of 30 m. One hit blocks a cell however long it has been clear, and
 // seven scans that pass through clear it however long it has been blocked.
 export fn default_settings() -> Settings {
   claim Int(result.hit_weight) + result.min_evidence >= 0
 
   Settings {
     cell_size: 100,
-    range: 100_000,
+    range: 30_000,
     hit_weight: 3,
     pass_weight: 1,
     min_evidence: -3,

@@ -40,7 +40,7 @@ test "by default, an obstacle shows after one scan and is gone after seven" {
 test "a wild reading is counted, and clears no farther than the range" {
   var map = new_map()
   expect map.add_scan(at(0), [point(2_147_483_647, 50, 50), at(-1)]) == 1
-  expect map.evidence_at(at(1000)) == -1 and map.evidence_at(at(1001)) == none
+  expect map.evidence_at(at(300)) == -1 and map.evidence_at(at(301)) == none
 }
 
 // Clears the cells from -16 to 15 on each axis, which merge into eight cubes, and no others. The

@@ -20,9 +20,17 @@ static double milliseconds(Work work) {
   return std::chrono::duration<double, std::milli>(std::chrono::steady_clock::now() - start).count();
 }
 
-int main() {
+static long peak_megabytes() {
+  rusage usage{};
+  getrusage(RUSAGE_SELF, &usage);
+  return usage.ru_maxrss / 1024;
+}
+
+static void map_a_warehouse() {
   const auto building = warehouse::build(100'000, 40'000, 8'000);
-  octree::OccupancyMap map;
+  auto settings = octree::default_settings();
+  settings.range = 100'000;
+  octree::OccupancyMap map(settings);
 
   const int scans = 50;
   double scanning = 0;
@@ -65,9 +73,7 @@ int main() {
   }
   CHECK(map.box_state(everywhere_low, everywhere_high) == State::occupied);
 
-  rusage usage{};
-  getrusage(RUSAGE_SELF, &usage);
-  std::printf("%ld MB of memory at most, so far\n", usage.ru_maxrss / 1024);
+  std::printf("%ld MB of memory at most, so far\n", peak_megabytes());
 
   std::vector<Point> frontier;
   const double listing =
@@ -75,4 +81,20 @@ int main() {
   std::printf("%.0f ms for the whole frontier, of %zu cells\n", listing, frontier.size());
   CHECK(!frontier.empty());
   for (Point cell : frontier) CHECK(map.box_state(cell, cell) == State::free);
+}
+
+// The costliest scan is one in which every ray goes the whole range.
+static void scan_open_space() {
+  const warehouse::Building nothing_near{{{-1e9, -1e9, -1e9}, {1e9, 1e9, 1e9}}, {}};
+  const auto points = nothing_near.scan({0, 0, 0}, 128, 1024);
+  octree::OccupancyMap map;
+  const double time = milliseconds([&] { CHECK(map.add_scan({0, 0, 0}, points) == points.size()); });
+  std::printf("%.0f ms and %ld MB for a scan that's all out of range\n", time, peak_megabytes());
+  CHECK(map.occupied_cells(everywhere_low, everywhere_high).empty());
+  CHECK(map.box_state({30'100, -30'000, -30'000}, everywhere_high) == State::unknown);
+}
+
+int main() {
+  map_a_warehouse();
+  scan_open_space();
 }
