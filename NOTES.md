@@ -19,4 +19,19 @@
 4. Merging uniform cubes never changes the answer to a query.
 5. Evidence stays within its bounds, so the map can always change its mind.
 6. A box or a line with an obstacle in it is never reported as clear.
-7. No position or setting that the C++ program passes in can crash it, short of running out of memory.
+7. No position or setting that the C++ program passes in can crash it, short of running out of memory
+   or stack.
+
+## Other rules
+- A cell is occupied if its evidence is 0 or more. A cell that a ray has touched never becomes unknown again.
+- A hit wins only within its scan. Later scans that pass through the cell and hit nothing there can
+  clear it, as can happen to a thin pole, or to a floor that rays graze.
+- A point on the face between two cells belongs to the higher one, and a box includes its own faces.
+  Its two corners can be given in any order.
+- A line that meets an edge or a corner of a cell exactly goes round it through a cell that it touches
+  there, so it can't slip through a diagonal wall. The same goes for a scan's rays.
+- Range is measured from the center of the sensor's cell to the center of the other cell.
+- A point in the sensor's own cell is a hit there, and a scan with no points changes nothing.
+- Any 32-bit position is valid, and space past those is unknown. If an outermost cell's center is past
+  them, the nearest valid position stands for that cell.
+- Lists come block by block, in an order that depends only on where the cells are.
