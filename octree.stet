@@ -4,6 +4,9 @@
 // A panic would abort the C++ program.
 must only panic explicitly
 
+// A call that hung would stop the robot that's waiting for it.
+must terminate
+
 import ./src/clearance
 import ./src/evidence { Evidence, State, Weights }
 import ./src/grid { Cell, CellBox, CellSize, Point, cell_of, center_of, spans }

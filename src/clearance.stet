@@ -107,10 +107,15 @@ pub fn first_obstacle(tree: Tree, line: Line) -> (Cell, State)? {
   var walk = Walk(line)
   loop {
     invariant walk.line == line and is_clear_behind(tree, walk)
+    decreases walk.steps_left()
 
     corner = corner_of(walk.cell)
     leaf = tree.leaf_at(corner)
+    spec entered = walk
     while corner_of(walk.cell) == corner {
+      invariant walk.cell == entered.cell or walk.steps_left() < entered.steps_left()
+      decreases walk.steps_left()
+
       state = state_of(leaf.at(walk.cell))
       if state != :free { return (walk.cell, state) }
       if walk.is_done() { return none }

@@ -22,6 +22,11 @@ pub spec fn Cell.distance_squared(self, other: Cell) -> Int {
   x * x + y * y + z * z
 }
 
+// How many faces lie between two cells, so 1 if they share a face.
+pub spec fn Cell.steps_to(self, other: Cell) -> Int {
+  (@x - other.x).abs() + (@y - other.y).abs() + (@z - other.z).abs()
+}
+
 // The order in which loops over z, y and x visit cells.
 pub spec fn Cell.is_before(self, x: Int, y: Int, z: Int) -> Bool {
   @z < z or (@z == z and (@y < y or (@y == y and @x < x)))

@@ -31,6 +31,8 @@ pub spec fn Walk.has_ahead(self, cell: Cell) -> Bool {
   @line.crosses(cell) and @line.is_in_order(@cell, cell)
 }
 
+pub spec fn Walk.steps_left(self) -> Int { @cell.steps_to(@last) }
+
 // Starts in the cell of the line's `from`.
 pub fn Walk.new(line: Line) -> Walk {
   claim result.line == line and result.cell == cell_of(line.from, line.cell_size)
@@ -71,12 +73,14 @@ pub inline fn Walk.step(edit self) {
   proved require @cell != @last
 
   claim @line == old @line
+  claim @cell.steps_to(old @cell) == 1 and @steps_left() == (old self).steps_left() - 1
   claim every cell: Cell {
     @has_ahead(cell) == ((old self).has_ahead(cell) and cell != old @cell)
   }
 
   proof first_exit_is_next(@line, @cell)
   proof no_cell_is_skipped(@line, @cell)
+  proof no_cell_is_after_end(@line, @cell)
   if @x_after_y < 0 and @x_after_z < 0 {
     @cell.x += @x.direction
     @x_after_y += @y.stride

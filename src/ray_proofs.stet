@@ -73,6 +73,10 @@ pub proof fn no_cell_is_before_start(line: Line) {
   }
 }
 
+proof fn no_cell_is_after_end(line: Line, cell: Cell) {
+  claim if line.crosses(cell) { line.is_in_order(cell, cell_of(line.to, line.cell_size)) }
+}
+
 // While the line is in the slab that it leaves first, it gets to no later slab on the other axis.
 proof fn one_slab_at_a_time(a: Slab, b: Slab, a_index: Index, b_index: Index) {
   require a.is_reached(), b.is_reached(), a.cell_size == b.cell_size
@@ -121,13 +125,14 @@ proof fn first_exit_is_next(line: Line, cell: Cell) {
   spec x = line.x(cell)
   spec y = line.y(cell)
   spec z = line.z(cell)
+  spec last = cell_of(line.to, line.cell_size)
 
   claim if leaves_by_x(line, cell) {
-    not has_end(x)
+    not has_end(x) and cell.x != last.x
   } else if y.lag(z) < 0 {
-    not has_end(y) and x.lag(y) >= 0
+    not has_end(y) and cell.y != last.y and x.lag(y) >= 0
   } else {
-    not has_end(z) and x.lag(z) >= 0
+    not has_end(z) and cell.z != last.z and x.lag(z) >= 0
   }
 
   end_is_left_last(x, y)

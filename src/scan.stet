@@ -141,6 +141,8 @@ fn mark_ray(edit blocks: Map<Cell, Marks>, ray: Line, reach: Reach) {
         }
     }
 
+    decreases walk.steps_left()
+
     edit marks = blocks.get_or_insert_by(corner_of(walk.cell), () => no_marks)
     if not mark_block(edit marks, edit walk, reach, ends_in_reach) { return }
   }
@@ -159,10 +161,13 @@ inline fn mark_block(
   claim walk.line == old walk.line
   claim is_marked_between(old walk, walk, old marks, marks, reach)
   claim result or every cell: Cell { not (walk.has_ahead(cell) and reach.covers(cell)) }
+  claim if result and not (old walk).is_done() { walk.steps_left() < (old walk).steps_left() }
 
   corner = corner_of(walk.cell)
   while not walk.is_done() and corner_of(walk.cell) == corner {
     invariant is_marked_between(old walk, walk, old marks, marks, reach)
+    invariant walk.cell == old walk.cell or walk.steps_left() < (old walk).steps_left()
+    decreases walk.steps_left()
 
     proof only_gets_farther(walk.line, walk.cell)
     if not ends_in_reach and not reach.has(walk.cell) { return false }

@@ -139,6 +139,8 @@ fn Node.add(edit self, region: Region, corner: Cell, marks: Marks, weights: Weig
     }
   }
 
+  decreases region.size
+
   @divide(region)
   if edit self is :block(block) { block.add(marks, weights) }
   if edit self is :split(children) {
