@@ -1,8 +1,8 @@
 // A sparse map of free, occupied and unknown space, built from laser scans. Every position and
 // length is in whole millimeters.
 
-// A panic would abort the C++ program.
-must only panic explicitly
+// A panic would abort the C++ program, and so would a recursion with no limit on its depth.
+must not panic
 
 // A call that hung would stop the robot that's waiting for it.
 must terminate

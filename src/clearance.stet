@@ -32,6 +32,8 @@ fn node_state(node: Node, region: Region, box: CellBox) -> State {
     box.has(cell) and region.has(cell) and state_of(node.holds(region, cell)) == result
   }
 
+  decreases region.levels()
+
   shared = box.overlap(region.box()) else return :free
   match node {
     :uniform(evidence) => state_of(evidence)

@@ -21,6 +21,9 @@ pub spec fn Region.has(self, cell: Cell) -> Bool {
     and @low.z <= cell.z < @low.z + @size
 }
 
+// How many times the cube can be halved, which limits the depth of a recursion down the tree.
+pub inline fn Region.levels(self) -> Int { @size.trailing_zeros() }
+
 pub fn Region.box(self) -> CellBox {
   span = @size - 1
   CellBox { low: @low, high: Cell { x: @low.x + span, y: @low.y + span, z: @low.z + span } }
@@ -30,6 +33,7 @@ pub fn Region.child(self, octant: Octant) -> Region {
   require @size > block_size
 
   claim result.size * 2 == @size
+  claim result.levels() < @levels()
   claim every cell: Cell {
     result.has(cell) == (@has(cell) and @octant_of(cell) == octant)
   }

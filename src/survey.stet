@@ -112,7 +112,7 @@ fn add_known_parts(edit parts: List<CellBox>, node: Node, region: Region, box: C
     if is_known or is_in_any(old parts, cell) { is_in_any(parts, cell) }
   }
 
-  decreases region.size
+  decreases region.levels()
 
   shared = box.overlap(region.box()) else return
   if node is :uniform(none) { return }

@@ -112,6 +112,8 @@ fn Node.leaf_at(self, region: Region, cell: Cell) -> Leaf {
     if corner_of(other) == corner_of(cell) { result.at(other) == @holds(region, other) }
   }
 
+  decreases region.levels()
+
   match self {
     :uniform(evidence) => :uniform(evidence)
     :block(block) => :block(block)
@@ -139,7 +141,7 @@ fn Node.add(edit self, region: Region, corner: Cell, marks: Marks, weights: Weig
     }
   }
 
-  decreases region.size
+  decreases region.levels()
 
   @divide(region)
   if edit self is :block(block) { block.add(marks, weights) }
