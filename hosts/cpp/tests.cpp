@@ -1,4 +1,6 @@
 // Calls the built library as a C++ program would.
+#include <pthread.h>
+
 #include <cstdio>
 #include <string>
 #include <thread>
@@ -103,6 +105,47 @@ static void a_map_can_be_moved() {
   CHECK(second.evidence_at({900, 0, 0}) == std::nullopt);
 }
 
+// Takes each call to the bottom of the tree, and has a cube merge, split again and be freed.
+static void make_every_call(int low) {
+  auto settings = octree::default_settings();
+  settings.cell_size = 1;
+  OccupancyMap map(settings);
+
+  // Clears 16 x 16 x 16 cells, with a wall beyond their high side in x.
+  const Point first{low, low, low}, last{low + 15, low + 15, low + 15};
+  for (int y = low; y <= last.y; y++) {
+    for (int z = low; z <= last.z; z++) CHECK(map.add_scan({low, y, z}, {{low + 16, y, z}}) == 0);
+  }
+  CHECK(map.box_state(first, last) == State::free);
+  CHECK(map.frontier(first, last).size() == 16 * 16 * 16 - 15 * 14 * 14);
+
+  map.add_scan(last, {last});
+  CHECK(map.evidence_at(last) == 2);
+  CHECK(map.box_state(first, last) == State::occupied);
+  CHECK(same(map.first_obstacle(first, last).value().center, last));
+
+  const Point least{INT32_MIN, INT32_MIN, INT32_MIN}, most{INT32_MAX, INT32_MAX, INT32_MAX};
+  CHECK(map.occupied_cells(least, most).size() == 16 * 16 + 1);
+}
+
+static void every_call_fits_the_promised_stack() {
+  constexpr std::size_t promised_stack = 1 << 20;  // As README.md says.
+  static_assert(octree_stet_stack < promised_stack);
+
+  const auto work = [](void *) -> void * {
+    for (int low : {INT32_MIN, 0, INT32_MAX - 31}) make_every_call(low);
+    return nullptr;
+  };
+
+  pthread_attr_t attributes;
+  pthread_t thread;
+  CHECK(pthread_attr_init(&attributes) == 0);
+  CHECK(pthread_attr_setstacksize(&attributes, promised_stack) == 0);
+  CHECK(pthread_create(&thread, &attributes, work, nullptr) == 0);
+  CHECK(pthread_join(thread, nullptr) == 0);
+  CHECK(pthread_attr_destroy(&attributes) == 0);
+}
+
 int main() {
   bad_settings_throw();
   a_hit_outweighs_passing_rays();
@@ -111,5 +154,6 @@ int main() {
   the_frontier_is_free_space_beside_unknown();
   several_threads_can_read_one_map();
   a_map_can_be_moved();
+  every_call_fits_the_promised_stack();
   std::puts("The C++ tests passed.");
 }
