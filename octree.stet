@@ -9,7 +9,7 @@ must terminate
 
 import ./src/clearance
 import ./src/evidence { Evidence, State, Weights }
-import ./src/grid { Cell, CellBox, CellSize, Point, cell_of, center_of, spans }
+import ./src/grid { Cell, CellBox, CellSize, Point, cell_of, center_of, is_center, spans }
 import ./src/line { Line }
 import ./src/scan { Scan, Sensor }
 import ./src/survey
@@ -166,6 +166,8 @@ export fn OccupancyMap.first_obstacle(self, from: Point, to: Point) -> Obstacle?
     clearance.is_first_obstacle(@tree, line, cell) and found.state == @tree.state(cell)
   }
 
+  claim if result is some(found) { is_center(found.center, @cell_size) }
+
   (cell, state) = try clearance.first_obstacle(@tree, Line { from, to, cell_size: @cell_size })
   Obstacle { center: center_of(cell, @cell_size), state }
 }
@@ -178,6 +180,8 @@ export fn OccupancyMap.frontier(self, corner: Point, opposite: Point) -> List<Po
       == (@box_has(corner, opposite, cell) and survey.is_on_frontier(@tree, cell))
   }
 
+  claim every center in result { is_center(center, @cell_size) }
+
   survey.frontier(@tree, @box(corner, opposite)).map(cell => center_of(cell, @cell_size))
 }
 
@@ -187,6 +191,8 @@ export fn OccupancyMap.occupied_cells(self, corner: Point, opposite: Point) -> L
     result.any(center => cell_of(center, @cell_size) == cell)
       == (@box_has(corner, opposite, cell) and @tree.state(cell) == :occupied)
   }
+
+  claim every center in result { is_center(center, @cell_size) }
 
   survey.occupied(@tree, @box(corner, opposite)).map(cell => center_of(cell, @cell_size))
 }

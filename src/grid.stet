@@ -56,6 +56,22 @@ pub spec fn spans(a: Int, b: Int, index: Int, cell_size: Int) -> Bool {
   index * cell_size <= max(a, b) and min(a, b) < (index + 1) * cell_size
 }
 
+// Whether a point is the center of the cell that it's in.
+pub spec fn is_center(point: Point, cell_size: CellSize) -> Bool {
+  cell = cell_of(point, cell_size)
+  is_middle(point.x, cell.x, cell_size)
+    and is_middle(point.y, cell.y, cell_size)
+    and is_middle(point.z, cell.z, cell_size)
+}
+
+// Along one axis, whether a position is as far from one of its cell's faces as from the other, or a
+// millimeter nearer to the lower one. It can only be elsewhere if there's no position beyond it.
+spec fn is_middle(position: Int, index: Int, cell_size: Int) -> Bool {
+  (below, above) = (position - index * cell_size, (index + 1) * cell_size - position)
+  (below <= above or position == i32.min_value())
+    and (above <= below + 1 or position == i32.max_value())
+}
+
 // The middle of a cell, rounded down. If that's past the range of a Point, which can happen in the
 // outermost cells, this is the nearest Point to it.
 pub fn center_of(cell: Cell, cell_size: CellSize) -> Point {
@@ -68,7 +84,7 @@ pub fn center_of(cell: Cell, cell_size: CellSize) -> Point {
 
 fn middle_of(index: Index, cell_size: CellSize) -> i32 {
   claim if spans(i32.min_value(), i32.max_value(), index, cell_size) {
-    index_of(result, cell_size) == index
+    index_of(result, cell_size) == index and is_middle(result, index, cell_size)
   }
 
   i32((index * cell_size + cell_size / 2).clamp(i32.min_value(), i32.max_value()))
