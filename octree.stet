@@ -11,6 +11,7 @@ import ./src/clearance
 import ./src/evidence { Evidence, State, Weights }
 import ./src/grid { Cell, CellBox, CellSize, Point, cell_of, center_of, is_center, spans }
 import ./src/line { Line }
+import ./src/order
 import ./src/scan { Scan, Sensor }
 import ./src/survey
 import ./src/tree { Tree }
@@ -180,9 +181,9 @@ export fn OccupancyMap.frontier(self, corner: Point, opposite: Point) -> List<Po
       == (@box_has(corner, opposite, cell) and survey.is_on_frontier(@tree, cell))
   }
 
-  claim every center in result { is_center(center, @cell_size) }
+  claim @are_ordered_centers(result)
 
-  survey.frontier(@tree, @box(corner, opposite)).map(cell => center_of(cell, @cell_size))
+  @centers(survey.frontier(@tree, @box(corner, opposite)))
 }
 
 // Returns the centers of the occupied cells in the box, for a viewer to draw.
@@ -192,9 +193,25 @@ export fn OccupancyMap.occupied_cells(self, corner: Point, opposite: Point) -> L
       == (@box_has(corner, opposite, cell) and @tree.state(cell) == :occupied)
   }
 
-  claim every center in result { is_center(center, @cell_size) }
+  claim @are_ordered_centers(result)
 
-  survey.occupied(@tree, @box(corner, opposite)).map(cell => center_of(cell, @cell_size))
+  @centers(survey.occupied(@tree, @box(corner, opposite)))
+}
+
+// Whether each point is a cell's center, none is repeated, and they're in the one fixed order.
+spec fn OccupancyMap.are_ordered_centers(self, points: [Point]) -> Bool {
+  order.is_ordered(points.map(point => cell_of(point, @cell_size)))
+    and every at, point in points { is_center(point, @cell_size) and not points[..at].has(point) }
+}
+
+fn OccupancyMap.centers(self, cells: [Cell]) -> List<Point> {
+  proved require order.is_ordered(cells), every cell in cells { cell.has_position(@cell_size) }
+
+  claim result.map(center => cell_of(center, @cell_size)) == cells
+  claim @are_ordered_centers(result)
+
+  proof order.ordered_cells_differ(cells)
+  cells.map(cell => center_of(cell, @cell_size))
 }
 
 // Whether a cell has any position of the box.

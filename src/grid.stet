@@ -56,6 +56,15 @@ pub spec fn spans(a: Int, b: Int, index: Int, cell_size: Int) -> Bool {
   index * cell_size <= max(a, b) and min(a, b) < (index + 1) * cell_size
 }
 
+// Whether some Point is in the cell. With cells of over a millimeter, the grid goes on past them
+// all.
+pub spec fn Cell.has_position(self, cell_size: CellSize) -> Bool {
+  (least, most) = (i32.min_value(), i32.max_value())
+  spans(least, most, @x, cell_size)
+    and spans(least, most, @y, cell_size)
+    and spans(least, most, @z, cell_size)
+}
+
 // Whether a point is the center of the cell that it's in.
 pub spec fn is_center(point: Point, cell_size: CellSize) -> Bool {
   cell = cell_of(point, cell_size)

@@ -4,6 +4,7 @@ part survey_proofs
 
 import ./evidence { State, state_of }
 import ./grid { Cell, CellBox, Index, block_size, corner_of, max_index, min_index }
+import ./order { comes_before, comes_before_in, is_ordered, order_within_block }
 import ./region { Region, world }
 import ./tree { Leaf, Node, Tree }
 
@@ -28,9 +29,12 @@ pub fn frontier(tree: Tree, box: CellBox) -> List<Cell> {
     result.has(cell) == (box.has(cell) and is_on_frontier(tree, cell))
   }
 
+  claim is_ordered(result)
+
   var found = List<Cell>()
   parts = known_parts(tree, box)
   for done, part in parts {
+    invariant is_ordered(found)
     invariant every cell: Cell {
       found.has(cell) == (is_in_any(parts[..done], cell) and is_on_frontier(tree, cell))
     }
@@ -55,9 +59,12 @@ pub fn occupied(tree: Tree, box: CellBox) -> List<Cell> {
     result.has(cell) == (box.has(cell) and tree.state(cell) == :occupied)
   }
 
+  claim is_ordered(result)
+
   var found = List<Cell>()
   parts = known_parts(tree, box)
   for done, part in parts {
+    invariant is_ordered(found)
     invariant every cell: Cell {
       found.has(cell) == (is_in_any(parts[..done], cell) and tree.state(cell) == :occupied)
     }
@@ -70,6 +77,10 @@ pub fn occupied(tree: Tree, box: CellBox) -> List<Cell> {
 }
 
 fn add_cells(edit found: List<Cell>, box: CellBox, is_wanted: pure fn(Cell) -> Bool) {
+  proved require corner_of(box.low) == corner_of(box.high), is_ordered(found)
+  proved require every earlier in found { is_before_box(earlier, box) }
+
+  claim is_ordered(found)
   claim every cell: Cell {
     found.has(cell) == ((old found).has(cell) or (box.has(cell) and is_wanted(cell)))
   }
@@ -83,7 +94,14 @@ fn add_cells(edit found: List<Cell>, box: CellBox, is_wanted: pure fn(Cell) -> B
               or (box.has(cell) and cell.is_before(x, y, z) and is_wanted(cell)))
         }
 
+        invariant is_ordered(found)
+
         next = Cell { x, y, z }
+        prove every earlier in found { comes_before(earlier, next) } by {
+          prove found.has(earlier)
+          order_within_block(world, earlier, next)
+        }
+
         if is_wanted(next) { found.push(next) }
       }
     }
@@ -94,6 +112,7 @@ fn add_cells(edit found: List<Cell>, box: CellBox, is_wanted: pure fn(Cell) -> B
 // that merging doesn't even change the order of a list.
 fn known_parts(tree: Tree, box: CellBox) -> List<CellBox> {
   claim every part in result { is_part_of(part, box) }
+  claim are_ordered(result)
   claim every cell: Cell {
     if box.has(cell) and tree.holds(cell) is not none { is_in_any(result, cell) }
   }
@@ -105,8 +124,14 @@ fn known_parts(tree: Tree, box: CellBox) -> List<CellBox> {
 
 fn add_known_parts(edit parts: List<CellBox>, node: Node, region: Region, box: CellBox) {
   proved require node.fits(region.size), every part in parts { is_part_of(part, box) }
+  proved require keeps_order(region), are_ordered(parts), are_before(parts, region)
 
   claim every part in parts { is_part_of(part, box) }
+  claim are_ordered(parts)
+  claim every cell: Cell {
+    if is_in_any(parts, cell) { is_in_any(old parts, cell) or region.has(cell) }
+  }
+
   claim every cell: Cell {
     is_known = box.has(cell) and region.has(cell) and node.holds(region, cell) is not none
     if is_known or is_in_any(old parts, cell) { is_in_any(parts, cell) }
@@ -119,6 +144,13 @@ fn add_known_parts(edit parts: List<CellBox>, node: Node, region: Region, box: C
   if region.size == block_size { return parts.push(shared) }
 
   for octant in 0..8 {
+    invariant are_ordered(parts)
+    invariant every cell: Cell {
+      if is_in_any(parts, cell) {
+        is_in_any(old parts, cell) or (region.has(cell) and region.octant_of(cell) < octant)
+      }
+    }
+
     invariant every cell: Cell {
       is_known = box.has(cell) and region.has(cell) and node.holds(region, cell) is not none
       if (is_known and region.octant_of(cell) < octant) or is_in_any(old parts, cell) {

@@ -1,4 +1,4 @@
-// Terms and lemmas for the proof that a list has the right cells.
+// Terms and lemmas for the proof that a list has the right cells, in order.
 
 part of survey
 
@@ -8,6 +8,40 @@ spec fn is_in_any(parts: [CellBox], cell: Cell) -> Bool {
 
 spec fn is_part_of(part: CellBox, box: CellBox) -> Bool {
   box.has(part.low) and box.has(part.high) and corner_of(part.low) == corner_of(part.high)
+}
+
+spec fn is_before_box(earlier: Cell, box: CellBox) -> Bool {
+  every later: Cell {
+    if box.has(later) { comes_before(earlier, later) }
+  }
+}
+
+// Whether all of each part's cells come before those of the parts after it.
+spec fn are_ordered(parts: [CellBox]) -> Bool {
+  every j in 0..parts.size {
+    every i in 0..j {
+      every earlier: Cell {
+        if parts[i].has(earlier) { is_before_box(earlier, parts[j]) }
+      }
+    }
+  }
+}
+
+spec fn are_before(parts: [CellBox], region: Region) -> Bool {
+  every earlier: Cell {
+    every later: Cell {
+      if is_in_any(parts, earlier) and region.has(later) { comes_before(earlier, later) }
+    }
+  }
+}
+
+// Whether a region orders its cells as the world does, as each of the tree's cubes will.
+spec fn keeps_order(region: Region) -> Bool {
+  every a: Cell {
+    every b: Cell {
+      if region.has(a) and region.has(b) { comes_before(a, b) == comes_before_in(region, a, b) }
+    }
+  }
 }
 
 spec fn Surroundings.shows_frontier(self, cell: Cell) -> Bool {
