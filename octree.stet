@@ -7,6 +7,8 @@ must not panic
 // A call that hung would stop the robot that's waiting for it.
 must terminate
 
+part laws
+
 import ./src/clearance
 import ./src/evidence { Evidence, State, Weights }
 import ./src/grid { Cell, CellBox, CellSize, Point, cell_of, center_of, is_center, spans }
