@@ -2,19 +2,19 @@
 
 part of line
 
-// Whether the point that's `share / whole` of the way along the line is in the slab, and not on a
-// face.
-spec fn Slab.has_inside(self, share: Int, whole: Int) -> Bool {
+// Whether the point that's `share / whole` of the way along the line is in the slab. As with any
+// position, one on a face belongs to the higher cell.
+spec fn Slab.has_point(self, share: Int, whole: Int) -> Bool {
   position = @from * whole + (@to - @from) * share
-  @index * @cell_size * whole < position < (@index + 1) * @cell_size * whole
+  @index * @cell_size * whole <= position < (@index + 1) * @cell_size * whole
 }
 
-// A check of `crosses` from the other side: no point of a line is inside a cell that it leaves out.
+// A check of `crosses` from the other side: no point of a line is in a cell that it leaves out.
 pub proof fn no_point_is_missed(line: Line, cell: Cell, share: Int, whole: Int) {
   require 0 <= share <= whole, whole > 0
-  require line.x(cell).has_inside(share, whole),
-    line.y(cell).has_inside(share, whole),
-    line.z(cell).has_inside(share, whole)
+  require line.x(cell).has_point(share, whole),
+    line.y(cell).has_point(share, whole),
+    line.z(cell).has_point(share, whole)
 
   claim line.crosses(cell)
 
@@ -26,7 +26,7 @@ pub proof fn no_point_is_missed(line: Line, cell: Cell, share: Int, whole: Int) 
 
 proof fn slabs_meet(a: Slab, b: Slab, share: Int, whole: Int) {
   require 0 <= share <= whole, whole > 0, a.cell_size == b.cell_size
-  require a.has_inside(share, whole), b.has_inside(share, whole)
+  require a.has_point(share, whole), b.has_point(share, whole)
 
   claim a.is_reached() and b.is_reached() and a.meets(b)
 
@@ -35,10 +35,31 @@ proof fn slabs_meet(a: Slab, b: Slab, share: Int, whole: Int) {
 }
 
 proof fn is_between_faces(slab: Slab, share: Int, whole: Int) {
-  require 0 <= share <= whole, whole > 0, slab.has_inside(share, whole)
+  require 0 <= share <= whole, whole > 0, slab.has_point(share, whole)
 
-  claim (slab.exit() - slab.cell_size) * whole < slab.length() * share < slab.exit() * whole
+  spec entry = (slab.exit() - slab.cell_size) * whole
+  spec position = slab.length() * share
+  spec exit = slab.exit() * whole
+
+  claim if slab.to >= slab.from { entry <= position < exit } else { entry < position <= exit }
   claim slab.is_reached()
+}
+
+// So a line that's clear one way is clear on the way back.
+pub proof fn direction_changes_no_cell(line: Line, cell: Cell) {
+  claim line.crosses(cell) == Line { ..line, from: line.to, to: line.from }.crosses(cell)
+
+  slabs_meet_both_ways(line.x(cell), line.y(cell))
+  slabs_meet_both_ways(line.x(cell), line.z(cell))
+  slabs_meet_both_ways(line.y(cell), line.z(cell))
+}
+
+spec fn Slab.reversed(self) -> Slab { Slab { ..self, from: @to, to: @from } }
+
+proof fn slabs_meet_both_ways(a: Slab, b: Slab) {
+  require a.cell_size == b.cell_size
+
+  claim a.meets(b) == a.reversed().meets(b.reversed())
 }
 
 // `share / whole` of the way along a line.
