@@ -43,9 +43,7 @@ inline fn updated_byte(byte: i8, mark: Mark, weights: Weights) -> i8 {
 }
 
 pub simd fn Block.is_uniform(self) -> Bool {
-  claim if result {
-    every slot: Slot { @at(slot) == @at(0) }
-  }
+  claim result == every slot: Slot { @at(slot) == @at(0) }
 
   first = @bytes[0]
   @bytes.all(byte => byte == first)

@@ -3,7 +3,7 @@
 
 import ./block { Block }
 import ./evidence { Evidence, State, Weights, state_of }
-import ./grid { Cell, block_size, corner_of, slot_of }
+import ./grid { Cell, Slot, block_size, corner_of, slot_of }
 import ./region { Region, world }
 import ./scan { Marks, Scan }
 
@@ -16,6 +16,27 @@ pub spec fn Node.fits(self, size: Int) -> Bool {
     :block(_) => size == block_size
     :split(children) => size > block_size and every child in children { child.fits(size / 2) }
   }
+}
+
+// Whether there's nothing left to merge, in this node or below it.
+spec fn Node.is_merged(self) -> Bool {
+  match self {
+    :uniform(_) => true
+    :block(block) => any slot: Slot { block.at(slot) != block.at(0) }
+    :split(children) => not are_alike(children[..])
+      and every child in children { child.is_merged() }
+  }
+}
+
+spec fn are_alike(nodes: [Node]) -> Bool {
+  any shared: Evidence? {
+    every node in nodes { node is :uniform(evidence) and evidence == shared }
+  }
+}
+
+spec fn Node.has_merged_children(self) -> Bool {
+  :split(children) = self else return true
+  every child in children { child.is_merged() }
 }
 
 // What a node means: the evidence that it gives to each cell of its region.
@@ -52,7 +73,7 @@ pub fn Leaf.has_unknown(self) -> Bool {
 }
 
 pub type Tree { pub readonly root: Node }
-  claim @root.fits(world.size)
+  claim @root.fits(world.size) and @root.is_merged()
 
 pub spec fn Tree.holds(self, cell: Cell) -> Evidence? { @root.holds(world, cell) }
 
@@ -90,7 +111,7 @@ pub fn Tree.add(edit self, scan: Scan, weights: Weights) {
   }
 
   for corner, marks in scan.blocks {
-    invariant @root.fits(world.size)
+    invariant @root.fits(world.size) and @root.is_merged()
     invariant every cell: Cell {
       before = (old self).holds(cell)
       @root.holds(world, cell)
@@ -129,6 +150,7 @@ fn Node.add(edit self, region: Region, corner: Cell, marks: Marks, weights: Weig
   proved require @fits(region.size) and region.has(corner) and corner_of(corner) == corner
 
   claim @fits(region.size)
+  claim if (old self).is_merged() { @is_merged() }
   claim every cell: Cell {
     if region.has(cell) {
       before = (old self).holds(region, cell)
@@ -156,6 +178,7 @@ fn Node.add(edit self, region: Region, corner: Cell, marks: Marks, weights: Weig
 // Gives a uniform node parts that can be changed separately.
 fn Node.divide(edit self, region: Region) {
   claim self is not :uniform(_)
+  claim if (old self).is_merged() { @has_merged_children() }
   claim if (old self).fits(region.size) { @fits(region.size) }
   claim every cell: Cell { @holds(region, cell) == (old self).holds(region, cell) }
 
@@ -169,6 +192,7 @@ fn Node.divide(edit self, region: Region) {
 
 // Makes a node uniform if its parts are all the same.
 fn Node.merge(edit self) {
+  claim if (old self).has_merged_children() { @is_merged() }
   claim every region: Region {
     if (old self).fits(region.size) {
       @fits(region.size)
