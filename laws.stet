@@ -2,6 +2,44 @@
 
 part of octree
 
+// Whether rays have cleared the space at a point. The next two rules use only this, the calls and
+// millimeters, so they can't share a mistake with the grid or the tree.
+spec fn OccupancyMap.is_cleared(self, point: Point) -> Bool {
+  @evidence_at(point) is some(total) and total < 0
+}
+
+pub proof fn a_free_box_hides_nothing(map: OccupancyMap, a: Point, b: Point, point: Point) {
+  require min(a.x, b.x) <= point.x <= max(a.x, b.x)
+  require min(a.y, b.y) <= point.y <= max(a.y, b.y)
+  require min(a.z, b.z) <= point.z <= max(a.z, b.z)
+
+  claim if map.box_state(a, b) == :free { map.is_cleared(point) }
+}
+
+// The point is `share / whole` of the way along the line.
+pub proof fn a_clear_line_hides_nothing(
+  map: OccupancyMap,
+  from: Point,
+  to: Point,
+  point: Point,
+  share: Int,
+  whole: Int,
+) {
+  require 0 <= share <= whole, whole > 0
+  require (point.x - from.x) * whole == (to.x - from.x) * share
+  require (point.y - from.y) * whole == (to.y - from.y) * share
+  require (point.z - from.z) * whole == (to.z - from.z) * share
+
+  claim if map.first_obstacle(from, to) is none { map.is_cleared(point) }
+
+  no_point_is_missed(
+    Line { from, to, cell_size: map.cell_size },
+    cell_of(point, map.cell_size),
+    share,
+    whole,
+  )
+}
+
 // Two maps whose cells have the same states give the very same answers, whichever cubes their trees
 // have merged. That includes the order of a list, and the point that stands for each cell.
 pub proof fn merging_changes_no_answer(a: OccupancyMap, b: OccupancyMap, from: Point, to: Point) {

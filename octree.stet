@@ -12,7 +12,7 @@ part laws
 import ./src/clearance
 import ./src/evidence { Evidence, State, Weights }
 import ./src/grid { Cell, CellBox, CellSize, Point, cell_of, center_of, is_center, spans }
-import ./src/line { Line }
+import ./src/line { Line, no_point_is_missed }
 import ./src/order
 import ./src/scan { Scan, Sensor }
 import ./src/survey
