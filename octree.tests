@@ -217,21 +217,16 @@ test "a line has the model's first obstacle" (history: History, lines: [(Near, N
   }
 }
 
-fn in_order(points: [Point]) -> List<Point> { points.sorted_by(one => (one.x, one.y, one.z)) }
-
 test "the frontier is the model's" (history: History, a: Near, b: Near) {
   (map, grid) = history.play()
-  (low, high) = history.bounds()
-  expect in_order(map.frontier(least, most)) == grid.frontier(low, high)
-  expect in_order(map.frontier(a.point(), b.point())) == grid.frontier(a.point(), b.point())
+  expect map.frontier(least, most) == grid.frontier(least, most)
+  expect map.frontier(a.point(), b.point()) == grid.frontier(a.point(), b.point())
 }
 
 test "the occupied cells are the model's" (history: History, a: Near, b: Near) {
   (map, grid) = history.play()
-  (low, high) = history.bounds()
-  expect in_order(map.occupied_cells(least, most)) == grid.occupied_cells(low, high)
-  expect in_order(map.occupied_cells(a.point(), b.point()))
-    == grid.occupied_cells(a.point(), b.point())
+  expect map.occupied_cells(least, most) == grid.occupied_cells(least, most)
+  expect map.occupied_cells(a.point(), b.point()) == grid.occupied_cells(a.point(), b.point())
 }
 
 test "merging changes no list, or its order" {

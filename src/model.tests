@@ -6,6 +6,11 @@ import ./grid { Cell, Point }
 pub fn point(x: Int, y: Int, z: Int) -> Point { Point { x: i32(x), y: i32(y), z: i32(z) } }
 pub fn cell(x: Int, y: Int, z: Int) -> Cell { Cell { x, y, z } }
 
+pub fn nearest_point(x: Int, y: Int, z: Int) -> Point {
+  (least, most) = (i32.min_value(), i32.max_value())
+  point(x.clamp(least, most), y.clamp(least, most), z.clamp(least, most))
+}
+
 // Generated points stay close together, so that rays often cross and often meet corners.
 pub type NearCoordinate = Int where -12 <= it <= 12
 pub data Near { x: NearCoordinate, y: NearCoordinate, z: NearCoordinate }
@@ -29,39 +34,78 @@ pub fn box_cells(a: Point, b: Point, size: Int) -> List<Cell> {
   cells
 }
 
-// The cells that a line goes through, in order. Each cell of its box is tried by itself.
-pub fn line_cells(from: Point, to: Point, size: Int) -> List<Cell> {
-  box_cells(from, to, size)
-    .filter(candidate => entry_time(from, to, size, candidate) is not none)
-    .sorted_by(crossed => entry_time(from, to, size, crossed) else panic("it was filtered"))
+// The cells that a line goes through, in order, until it's over `reach` cells from its first along
+// some axis.
+pub fn line_cells(from: Point, to: Point, size: Int, reach: Int = 1 << 32) -> List<Cell> {
+  (first, last) = (cell_at(from, size), cell_at(to, size))
+  cells_in_spans(
+    [
+      Span(from.x, to.x, first.x, last.x, reach),
+      Span(from.y, to.y, first.y, last.y, reach),
+      Span(from.z, to.z, first.z, last.z, reach),
+    ],
+    size,
+  )
 }
 
-// The line is moved by these fractions of a millimeter, so that it meets no edge. For lines of up
-// to 100 mm they're small enough to change nothing else, and large enough for an F64 to keep.
-const nudge = [1e-3, 1e-6, 1e-9]
+// Along one axis, the two ends of a line, and the first and last index of a box of cells.
+data Span { from: Int, to: Int, low: Int, high: Int }
 
-// When the line enters a cell, from 0 at its start to 1 at its end, or none if it misses the cell.
-fn entry_time(from: Point, to: Point, size: Int, target: Cell) -> F64? {
-  axes = [(from.x, to.x, target.x), (from.y, to.y, target.y), (from.z, to.z, target.z)]
-  var enters = 0.0, leaves = 1.0
-  for axis, (start, end, index) in axes {
-    if start == end { continue }
+fn Span.new(from: Int, to: Int, first: Int, last: Int, reach: Int) -> Span {
+  end = last.clamp(first - reach, first + reach)
+  Span { from, to, low: min(first, end), high: max(first, end) }
+}
 
-    length = F64(Int(end) - start)
-    at_low_face = (F64(index * size - start) - nudge[axis]) / length
-    at_high_face = (F64((index + 1) * size - start) - nudge[axis]) / length
-    enters = max(enters, min(at_low_face, at_high_face))
-    leaves = min(leaves, max(at_low_face, at_high_face))
+// Halves a box until the line misses it, or it's one cell.
+fn cells_in_spans(box: [Span; 3], size: Int) -> List<Cell> {
+  if not is_crossed(box, size) { return [] }
+
+  axis = box.find_where(span => span.low < span.high)
+    else return [cell(box[0].low, box[1].low, box[2].low)]
+  var lower = copy box, upper = copy box
+  lower[axis].high = (box[axis].low + box[axis].high).floor_div(2)
+  upper[axis].low = lower[axis].high + 1
+  (earlier, later) = if box[axis].from < box[axis].to { (lower, upper) } else { (upper, lower) }
+  cells_in_spans(earlier, size) + cells_in_spans(later, size)
+}
+
+// A time from 0 at a line's start to 1 at its end, which is `(distance + hairs) / length`. The line
+// is moved by a hair along each axis, so that it meets no edge. A hair in x is less than any
+// distance, one in y is less than any part of that, and one in z is finer still.
+data Time { distance: Int, hairs: [Int; 3] = [0; 3], length: Int = 1 }
+
+fn Time.is_before(self, other: Time) -> Bool { @scaled(other.length) < other.scaled(@length) }
+
+fn Time.scaled(self, factor: Int) -> (i128, Int, Int, Int) {
+  (i128(@distance) * factor, @hairs[0] * factor, @hairs[1] * factor, @hairs[2] * factor)
+}
+
+fn Span.time_at(self, position: Int, axis: Int) -> Time {
+  direction = (@to - @from).sign()
+  var hairs = [0; 3]
+  hairs[axis] = -direction
+  Time { distance: (position - @from) * direction, hairs, length: (@to - @from).abs() }
+}
+
+fn is_crossed(box: [Span; 3], size: Int) -> Bool {
+  var enters = Time { distance: 0 }, leaves = Time { distance: 1 }
+  for axis, span in box {
+    if span.from == span.to { continue }
+
+    (a, b) = (span.time_at(span.low * size, axis), span.time_at((span.high + 1) * size, axis))
+    (near, far) = if a.is_before(b) { (a, b) } else { (b, a) }
+    if enters.is_before(near) { enters = near }
+    if far.is_before(leaves) { leaves = far }
   }
 
-  if enters < leaves { enters } else { none }
+  enters.is_before(leaves)
 }
 
 // Whether each cell that a scan touches was hit, or was only passed through.
 pub fn scan_hits(sensor: Point, points: [Point], size: Int, range: Int) -> Map<Cell, Bool> {
   var is_hit = Map<Cell, Bool>()
   for end in points {
-    for crossed in line_cells(sensor, end, size) {
+    for crossed in line_cells(sensor, end, size, reach: range / size) {
       if is_in_range(cell_at(sensor, size), crossed, size, range) {
         is_hit[crossed] = points.any(other => cell_at(other, size) == crossed)
       }
@@ -72,8 +116,11 @@ pub fn scan_hits(sensor: Point, points: [Point], size: Int, range: Int) -> Map<C
 }
 
 fn is_in_range(a: Cell, b: Cell, size: Int, range: Int) -> Bool {
-  [a.x - b.x, a.y - b.y, a.z - b.z].sum(cells => (cells * size).pow(2)) <= range * range
+  square((a.x - b.x) * size) + square((a.y - b.y) * size) + square((a.z - b.z) * size)
+    <= square(range)
 }
+
+fn square(n: Int) -> i128 { i128(n) * n }
 
 // A map with an entry for each cell that's known, which merges nothing.
 pub data Grid {
@@ -93,41 +140,86 @@ pub fn Grid.add_scan(edit self, sensor: Point, points: [Point]) {
   }
 }
 
+pub fn Grid.count_out_of_range(self, sensor: Point, points: [Point]) -> Int {
+  points.count(end => not is_in_range(cell_at(sensor, @size), cell_at(end, @size), @size, @range))
+}
+
 pub fn Grid.state(self, of: Cell) -> State {
   total = @evidence.get(of) else return :unknown
   if total >= 0 { :occupied } else { :free }
 }
 
-pub fn Grid.box_state(self, a: Point, b: Point) -> State {
-  states = box_cells(a, b, @size).map(inside => @state(inside))
-  if states.has(:occupied) { :occupied } else if states.has(:unknown) { :unknown } else { :free }
+fn Grid.known_cells(self, a: Point, b: Point) -> List<Cell> {
+  (first, last) = (cell_at(a, @size), cell_at(b, @size))
+  @evidence.keys().filter(
+    at => is_between(at.x, first.x, last.x)
+      and is_between(at.y, first.y, last.y)
+      and is_between(at.z, first.z, last.z)
+  )
 }
 
+fn is_between(n: Int, a: Int, b: Int) -> Bool { a <= n <= b or b <= n <= a }
+
+pub fn Grid.box_state(self, a: Point, b: Point) -> State {
+  known = @known_cells(a, b)
+  if known.any(inside => @state(inside) == :occupied) { return :occupied }
+
+  (first, last) = (cell_at(a, @size), cell_at(b, @size))
+  volume = width(first.x, last.x) * width(first.y, last.y) * width(first.z, last.z)
+  if known.size == volume { :free } else { :unknown }
+}
+
+fn width(first: Int, last: Int) -> i128 { (last - first).abs() + 1 }
+
 pub fn Grid.center(self, of: Cell) -> Point {
-  point(of.x * @size + @size / 2, of.y * @size + @size / 2, of.z * @size + @size / 2)
+  nearest_point(of.x * @size + @size / 2, of.y * @size + @size / 2, of.z * @size + @size / 2)
 }
 
 pub fn Grid.first_obstacle(self, from: Point, to: Point) -> (Point, State)? {
-  cells = line_cells(from, to, @size)
-  found = try cells.first_where(crossed => @state(crossed) != :free)
-  (@center(found), @state(found))
+  // A line can have billions of cells, so its start is tried first.
+  for reach in [32, 1 << 32] {
+    cells = line_cells(from, to, @size, reach)
+    if cells.first_where(crossed => @state(crossed) != :free) is some(found) {
+      return (@center(found), @state(found))
+    }
+  }
+
+  none
 }
 
 pub fn Grid.frontier(self, a: Point, b: Point) -> List<Point> {
-  box_cells(a, b, @size)
-    .filter(inside => @state(inside) == :free and @touches_unknown(inside))
-    .map(edge => @center(edge))
+  @listed(@known_cells(a, b).filter(inside => @state(inside) == :free and @touches_unknown(inside)))
 }
 
 fn Grid.touches_unknown(self, of: Cell) -> Bool {
   Cell { x, y, z } = of
   [-1, 1].any(
-    step => [cell(x + step, y, z), cell(x, y + step, z), cell(x, y, z + step)].any(
-      beside => not @evidence.has(beside)
-    )
+    step => @is_unknown(x + step, y, z)
+      or @is_unknown(x, y + step, z)
+      or @is_unknown(x, y, z + step)
   )
 }
 
+fn Grid.is_unknown(self, x: Int, y: Int, z: Int) -> Bool {
+  [x, y, z].any(index => i32.of(index) is none) or not @evidence.has(cell(x, y, z))
+}
+
 pub fn Grid.occupied_cells(self, a: Point, b: Point) -> List<Point> {
-  box_cells(a, b, @size).filter(inside => @state(inside) == :occupied).map(hit => @center(hit))
+  @listed(@known_cells(a, b).filter(inside => @state(inside) == :occupied))
+}
+
+fn Grid.listed(self, cells: [Cell]) -> List<Point> {
+  ranked = cells.map(at => ((block_rank(at), at.z, at.y, at.x), at))
+  ranked.sorted_by(((rank, _)) => rank).map(((_, at)) => @center(at))
+}
+
+// The Morton code of a cell's block, which interleaves the bits of its place along each axis.
+fn block_rank(at: Cell) -> i128 {
+  (x, y, z) = (at.x + (1 << 31), at.y + (1 << 31), at.z + (1 << 31))
+  var rank: i128 = 0
+  for bit in reverse 3..32 {
+    rank = 8 * rank + 4 * ((z >> bit) & 1) + 2 * ((y >> bit) & 1) + ((x >> bit) & 1)
+  }
+
+  rank
 }
