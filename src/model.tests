@@ -176,15 +176,17 @@ pub fn Grid.center(self, of: Cell) -> Point {
 }
 
 pub fn Grid.first_obstacle(self, from: Point, to: Point) -> (Point, State)? {
-  // A line can have billions of cells, so its start is tried first.
-  for reach in [32, 1 << 32] {
+  // A line can have billions of cells, so longer and longer parts of it are tried.
+  var reach = 8
+  loop {
     cells = line_cells(from, to, @size, reach)
     if cells.first_where(crossed => @state(crossed) != :free) is some(found) {
       return (@center(found), @state(found))
     }
-  }
 
-  none
+    if cells.last() == cell_at(to, @size) { return none }
+    reach *= 4
+  }
 }
 
 pub fn Grid.frontier(self, a: Point, b: Point) -> List<Point> {

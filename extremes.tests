@@ -1,0 +1,166 @@
+// Compares the library with the plain grid where the numbers are large: far from the origin, at the
+// ends of the 32-bit range, in large cells, and with heavy weights.
+
+import random
+
+import ./octree { OccupancyMap, Settings }
+import ./src/grid { CellSize, Point }
+import ./src/model { Grid, nearest_point, point }
+
+const least = -2_147_483_648
+const most = 2_147_483_647
+
+// A map and its model, which are given the same scans in the cells around an anchor.
+type Trial { map: OccupancyMap, grid: Grid, anchor: Point, rng: random.Rng }
+
+fn Trial.new(settings: Settings, anchor: Point, seed: u64) -> Trial {
+  grid = Grid {
+    size: settings.cell_size,
+    range: settings.range,
+    hit: settings.hit_weight,
+    pass: settings.pass_weight,
+    lowest: settings.min_evidence,
+    highest: settings.max_evidence,
+  }
+
+  Trial { map: OccupancyMap(settings), grid, anchor, rng: random.new(seed) }
+}
+
+fn Trial.scan(edit self, sensor: Point, points: [Point]) {
+  expect @map.add_scan(sensor, points) == @grid.count_out_of_range(sensor, points)
+  @grid.add_scan(sensor, points)
+}
+
+// The point that's so many cells from the anchor, or as near to that as a position can be.
+fn Trial.at(self, x: Int, y: Int, z: Int) -> Point {
+  size = @grid.size
+  nearest_point(@anchor.x + x * size, @anchor.y + y * size, @anchor.z + z * size)
+}
+
+// Clears a room with a wall at one end. Unless the end of the range cuts it short, it has a whole
+// block in it, which merges.
+fn Trial.clear_room(edit self) {
+  for y in -8..=8 {
+    for z in -8..=8 {
+      wall = if @anchor.x < 0 { 9 } else { -9 }
+      @scan(@at(-wall, y, z), [@at(wall, y, z)])
+    }
+  }
+}
+
+// Most of these are on a face, just beside one or at a center, so that lines often meet an edge
+// exactly or only just miss it.
+fn Trial.near_coordinate(edit self, anchor: Int) -> Int {
+  size = @grid.size
+  offsets = [-1, 0, 0, 1, size / 2, @rng.below(size)]
+  (anchor.floor_div(size) + @rng.between(-10, 10)) * size + offsets[@rng.below(offsets.size)]
+}
+
+fn Trial.near_point(edit self) -> Point {
+  x = @near_coordinate(@anchor.x)
+  y = @near_coordinate(@anchor.y)
+  z = @near_coordinate(@anchor.z)
+  nearest_point(x, y, z)
+}
+
+fn Trial.wild_coordinate(edit self) -> Int {
+  choices = [least, most, @rng.between(least, most)]
+  choices[@rng.below(choices.size)]
+}
+
+fn Trial.any_point(edit self) -> Point {
+  if @rng.chance(0.75) { return @near_point() }
+  point(@wild_coordinate(), @wild_coordinate(), @wild_coordinate())
+}
+
+fn Trial.compare_queries(self, a: Point, b: Point) {
+  expect @map.box_state(a, b) == @grid.box_state(a, b)
+  expect @map.first_obstacle(a, b).map(found => (found.center, found.state))
+    == @grid.first_obstacle(a, b)
+  expect @map.frontier(a, b) == @grid.frontier(a, b)
+  expect @map.occupied_cells(a, b) == @grid.occupied_cells(a, b)
+}
+
+// A stray cell that only the library knew of would show in one of the two lists.
+fn Trial.compare_everything(self) {
+  for cell, total in @grid.evidence {
+    expect @map.evidence_at(@grid.center(cell)).map(found => Int(found)) == total
+  }
+
+  @compare_queries(point(least, least, least), point(most, most, most))
+}
+
+fn Trial.run(edit self) {
+  @clear_room()
+  for _ in 0..6 {
+    sensor = @near_point()
+    points = List.filled_by(@rng.between(1, 6), _ => @any_point())
+
+    // Repeats take heavy weights to their bounds.
+    for _ in 0..@rng.between(1, 3) { @scan(sensor, points) }
+    @compare_queries(sensor, points[0])
+    for _ in 0..2 {
+      (a, b) = (@near_point(), @any_point())
+      @compare_queries(a, b)
+    }
+  }
+
+  @compare_everything()
+}
+
+type Weight = i32 where 1 <= it <= 127
+
+data Weights { hit: Weight, pass: Weight, floor: Weight, ceiling: Weight }
+
+const heavy = Weights { hit: 126, pass: 125, floor: 127, ceiling: 127 }
+
+fn settings_for(cell_size: CellSize, range: Int, weights: Weights) -> Settings {
+  Settings {
+    cell_size: i32(cell_size),
+    range: i32(range),
+    hit_weight: weights.hit,
+    pass_weight: weights.pass,
+    min_evidence: -weights.floor,
+    max_evidence: weights.ceiling,
+  }
+}
+
+test "heavy weights at the ends of the range give the model's answers" {
+  size: CellSize = each(1, 3, 100, 65_536, 999_999, 1_000_000)
+  anchor = each(
+    point(least, least, least),
+    point(most, most, most),
+    point(most, least, 0),
+    point(0, 1 << 30, -(1 << 30)),
+  )
+  var trial =
+    Trial(settings_for(size, 20 * size, heavy), anchor, u64.wrap(size + anchor.x + anchor.y))
+  trial.run()
+}
+
+test "any cells and weights in any place give the model's answers" (
+  size: CellSize,
+  weights: Weights,
+  seed: u64,
+) {
+  // A generated Point would mostly be small or at an end, so this one is drawn evenly.
+  var rng = random.new(seed)
+  anchor = point(rng.between(least, most), rng.between(least, most), rng.between(least, most))
+  var trial = Trial(settings_for(size, rng.between(1, 40 * size), weights), anchor, rng.next())
+  trial.run()
+}
+
+test "the longest rays in the largest cells give the model's answers" {
+  size: CellSize = each(999_999, 1_000_000)
+  sensor = each(point(least, most, least), point(0, 0, 0))
+  var trial = Trial(settings_for(size, most, heavy), sensor, 0)
+  ends = [
+    point(most, least, most),
+    point(most, least + 1, most - 1),
+    point(-1 << 30, 1 << 30, -1 << 30),
+    point(most, 0, 0),
+  ]
+  trial.scan(sensor, ends)
+  for end in ends { trial.compare_queries(sensor, end) }
+  trial.compare_everything()
+}
