@@ -49,6 +49,23 @@ static void a_hit_outweighs_passing_rays() {
   CHECK(map.evidence_at({1000, 0, 0}) == std::nullopt);
 }
 
+// The built library updates a block with vector instructions, whose lanes these sums could overflow.
+static void the_heaviest_weights_stop_at_their_bounds() {
+  auto settings = octree::default_settings();
+  settings.hit_weight = settings.pass_weight = settings.max_evidence = 127;
+  settings.min_evidence = -127;
+  OccupancyMap map(settings);
+
+  const Point cell{400, 0, 0}, beyond{900, 0, 0};
+  const auto after_scan_to = [&](Point end) {
+    map.add_scan({0, 0, 0}, {end});
+    return map.evidence_at(cell);
+  };
+  for (int expected : {-127, -127}) CHECK(after_scan_to(beyond) == expected);
+  for (int expected : {0, 127, 127}) CHECK(after_scan_to(cell) == expected);
+  for (int expected : {0, -127}) CHECK(after_scan_to(beyond) == expected);
+}
+
 static void a_box_has_its_worst_state() {
   OccupancyMap map;
   map.add_scan({0, 0, 0}, {{900, 0, 0}});
@@ -149,6 +166,7 @@ static void every_call_fits_the_promised_stack() {
 int main() {
   bad_settings_throw();
   a_hit_outweighs_passing_rays();
+  the_heaviest_weights_stop_at_their_bounds();
   a_box_has_its_worst_state();
   a_line_stops_where_space_is_not_free();
   the_frontier_is_free_space_beside_unknown();
