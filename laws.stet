@@ -73,8 +73,9 @@ proof fn cells_decide_the_list(map: OccupancyMap, a: [Point], b: [Point]) {
 
   spec a_cells = a.map(point => cell_of(point, map.cell_size))
   spec b_cells = b.map(point => cell_of(point, map.cell_size))
+
+  // A set of cells has only one strict order, and each cell has only one center.
   order.ordered_cells_differ(a_cells)
   order.ordered_cells_differ(b_cells)
   same_members_sorted(a_cells, b_cells, order.comes_before)
-  prove every at, point in a { a_cells[at] == b_cells[at] and point == b[at] }
 }

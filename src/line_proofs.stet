@@ -49,6 +49,7 @@ proof fn is_between_faces(slab: Slab, share: Int, whole: Int) {
 pub proof fn direction_changes_no_cell(line: Line, cell: Cell) {
   claim line.crosses(cell) == Line { ..line, from: line.to, to: line.from }.crosses(cell)
 
+  // A tie is settled the same way from either end, on each pair of axes.
   slabs_meet_both_ways(line.x(cell), line.y(cell))
   slabs_meet_both_ways(line.x(cell), line.z(cell))
   slabs_meet_both_ways(line.y(cell), line.z(cell))

@@ -22,7 +22,8 @@ pub spec fn is_ordered(cells: [Cell]) -> Bool {
   }
 }
 
-// So no cell comes before itself either, and an ordered list has no repeats.
+// Two cells never each come before the other. So none comes before itself, and an ordered list has
+// no repeats.
 pub proof fn order_is_strict(region: Region, a: Cell, b: Cell) {
   claim not (comes_before_in(region, a, b) and comes_before_in(region, b, a))
   decreases region.size

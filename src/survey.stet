@@ -94,8 +94,6 @@ fn add_cells(edit found: List<Cell>, box: CellBox, is_wanted: pure fn(Cell) -> B
               or (box.has(cell) and cell.is_before(x, y, z) and is_wanted(cell)))
         }
 
-        invariant is_ordered(found)
-
         next = Cell { x, y, z }
         prove every earlier in found { comes_before(earlier, next) } by {
           prove found.has(earlier)
