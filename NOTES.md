@@ -21,6 +21,7 @@
 6. A box or a line with an obstacle in it is never reported as clear.
 7. No position or setting that the C++ program passes in can crash it, short of running out of memory
    or stack.
+8. Every call ends.
 
 ## Other rules
 - A cell is occupied if its evidence is 0 or more. A cell that a ray has touched never becomes unknown again.
@@ -32,6 +33,7 @@
   there, so it can't slip through a diagonal wall. The same goes for a scan's rays.
 - Range is measured from the center of the sensor's cell to the center of the other cell.
 - A point in the sensor's own cell is a hit there, and a scan with no points changes nothing.
-- Any 32-bit position is valid, and space past those is unknown. If an outermost cell's center is past
-  them, the nearest valid position stands for that cell.
-- Lists come block by block, in an order that depends only on where the cells are.
+- Any 32-bit position is valid, and space past those is unknown.
+- A cell's center is rounded down to a whole millimeter. If an outermost cell's center is past the last
+  valid position, the nearest one stands for that cell.
+- Lists come block by block in Morton order, and within a block by z, then y, then x.

@@ -43,8 +43,9 @@ int main() {
 | `occupied_cells(corner, opposite)` | The centers of the occupied cells in the box, for drawing |
 | `evidence_at(point)` | The cell's evidence, which is negative if it's free, or nothing if it's unknown |
 
-Several threads can query one map, but not during `add_scan`. Give each a stack of over 1 MB. Running
-out of memory aborts the process. NOTES.md has the finer rules, and dist/c/octree.h is the plain C interface.
+Several threads can query one map, but not during `add_scan`. A stack of 1 MB is enough for any call,
+and 128 KB isn't. Running out of stack or memory aborts the process. NOTES.md has the finer rules, and
+dist/c/octree.h is the plain C interface.
 
 ## Speed and memory
 
@@ -63,25 +64,43 @@ cube, whose cells all have the same evidence is merged into one value.
 
 ## What's proved
 
-These hold for every map and input, on calls that return. The claims are in octree.stet.
+These hold for every map and input. The claims are in octree.stet and laws.stet, those about a line's
+cells in src/line_proofs.stet, and the one that cubes do merge in src/tree.stet.
 
 - A new map is all unknown, and a cell only becomes free in a scan with a ray that touches it.
 - A scan updates each cell in range once: as a hit if any point is in it, or else as a pass if any ray
   crosses it. It changes no other cell, and evidence stays within its bounds.
 - With the default weights, each point in range is occupied after its scan.
-- A box is free only if all of its cells are, and occupied exactly when one of them is.
+- A box is free exactly when all of its cells are, and occupied exactly when one of them is.
 - A line is clear exactly when all the cells that it crosses are free. Otherwise, the answer is the first
-  that isn't. It crosses every cell whose inside it enters, and none that it doesn't touch.
-- The two lists have exactly the cells that the table above says.
-- Merging changes no cell's evidence, so it changes none of those answers.
-- No index or arithmetic can panic.
+  that isn't. It crosses the cell of each of its points, even along a face, and none that it doesn't
+  touch. It has the same cells in both directions.
+- At every position in a free box or on a clear line, `evidence_at` is negative.
+- The two lists have exactly the cells that the table above says, once each, in an order that depends
+  only on where the cells are.
+- A point that stands for a cell, in a list or an obstacle, is that cell's center, as NOTES.md defines it.
+- Merging changes no cell's evidence. Two maps with the same cell size and the same state in each cell
+  give the very same box states, obstacles and lists, whichever cubes they have merged.
+- After a scan, nothing is left to merge: no block has the same evidence in all of its cells, and no cube
+  is split into eight equal uniform parts.
+- Every call ends, no index or arithmetic can panic, and each recursion has a fixed limit on its depth.
+
+## Where the proofs stop
+
+- They don't limit a call's time or memory. A scan with a huge range can still take very long, or run out
+  of memory.
+- They end at the exported functions, and don't cover the generated C interface or the C++ wrapper.
+- They can't know how much stack your thread has. Each recursion checks that at run time, and aborts the
+  process if there's too little.
 
 ## What's only tested
 
-- That the lists have no repeats, that merging doesn't change their order, and that a point which stands
-  for a cell is at its center.
-- That uniform cubes do merge, that a line has the same cells in both directions, and that calls end.
-- The C++ wrapper, queries from several threads, and the full-size run, all by test/hosts.sh.
+test/hosts.sh tests these on the built library:
+
+- The C++ wrapper, and queries from several threads.
+- That every call fits in a stack of 1 MB, at the tree's full depth.
+- The full-size run. It prints its times and memory, and sets no limit on them.
 
 Every query is also compared with a plain grid that merges nothing (src/model.tests), on generated scans.
-The depth of the stack is checked at run time.
+octree.tests does that near the origin. extremes.tests does it across the 32-bit range and at its ends,
+with cells of up to a kilometer and weights of up to 127.
