@@ -21,8 +21,9 @@ pub spec fn Region.has(self, cell: Cell) -> Bool {
     and @low.z <= cell.z < @low.z + @size
 }
 
-// How many times the cube can be halved, which limits the depth of a recursion down the tree.
-pub inline fn Region.levels(self) -> Int { @size.trailing_zeros() }
+// How many times the cube can be halved before it's a block, which limits the depth of a recursion
+// down the tree. The `min` changes no result, but a release needs it to work out the stack's size.
+pub inline fn Region.levels(self) -> Int { min(@size.trailing_zeros(), 32) - 3 }
 
 pub fn Region.box(self) -> CellBox {
   span = @size - 1
