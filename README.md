@@ -83,22 +83,24 @@ cells in src/line_proofs.stet, and the one that cubes do merge in src/tree.stet.
   give the very same box states, obstacles and lists, whichever cubes they have merged.
 - After a scan, nothing is left to merge: no block has the same evidence in all of its cells, and no cube
   is split into eight equal uniform parts.
-- Every call ends, no index or arithmetic can panic, and each recursion has a fixed limit on its depth.
+- Every call ends, no index or arithmetic can panic, and no recursion goes deeper than the tree.
 
 ## Where the proofs stop
 
 - They don't limit a call's time or memory. A scan with a huge range can still take very long, or run out
   of memory.
 - They end at the exported functions, and don't cover the generated C interface or the C++ wrapper.
-- They can't know how much stack your thread has. Each recursion checks that at run time, and aborts the
-  process if there's too little.
+- They can't know how much stack your thread has. A release works out the most that a call can need, and
+  puts it in octree.h as `octree_stet_deepest_stack`, now 160 KB. Each recursion checks what's left at run
+  time, and aborts the process if there's too little.
 
 ## What's only tested
 
-test/hosts.sh tests these on the built library:
+test/hosts.sh tests these on a release of the library:
 
 - The C++ wrapper, and queries from several threads.
-- That every call fits in a stack of 1 MB, at the tree's full depth.
+- That every call runs on a thread with a stack of 1 MB, at the tree's full depth, and that the release's
+  own figure is under that.
 - The full-size run. It prints its times and memory, and sets no limit on them.
 
 Every query is also compared with a plain grid that merges nothing (src/model.tests), on generated scans.

@@ -2,7 +2,8 @@
 # Builds the library for C++, and runs the callers in hosts/cpp. It starts in the project's folder.
 set -eu
 
-stet build --lib c octree.stet -o dist/c
+# This is README.md's command. Only a release works out the most stack that a call can need.
+stet release --lib c octree.stet -o dist/c
 
 compile() {
   name=$1

@@ -147,7 +147,7 @@ static void make_every_call(int low) {
 
 static void every_call_fits_the_promised_stack() {
   constexpr std::size_t promised_stack = 1 << 20;  // As README.md says.
-  static_assert(octree_stet_stack < promised_stack);
+  static_assert(octree_stet_deepest_stack < promised_stack);
 
   const auto work = [](void *) -> void * {
     for (int low : {INT32_MIN, 0, INT32_MAX - 31}) make_every_call(low);
