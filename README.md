@@ -56,8 +56,17 @@ points each. On one core, that takes about:
 |-|-|-|-|-|
 | 46 MB | 85 ms | 3 µs | 10 µs | 0.3 s |
 
-A scan costs most in open space, where every ray goes the whole range. With the defaults, that's 0.6 s
-and 180 MB. With a range of 100 m it's 16 s and 6 GB, so raise the range with care.
+A scan costs most when its rays go the whole range in every direction. With the defaults, that's 0.8 s
+and 250 MB, and listing the whole frontier afterward takes another 1 GB. A scan's memory grows with the
+cube of `range / cell_size`, so take care when you raise the range or shrink the cells. These are for
+one scan, of 131,072 points unless it says otherwise:
+
+| Cells | Range | The scan | Time | Memory |
+|-|-|-|-|-|
+| 10 cm | 100 m | Open space in every direction | 22 s | 8.5 GB |
+| 2 cm | 30 m | The warehouse | 1.4 s | 1.2 GB |
+| 1 cm | 30 m | The warehouse | 9 s | 5.8 GB |
+| 10 cm | `INT32_MAX` | One wild point, at `INT32_MAX` | 2.3 s | 3.1 GB |
 
 The tree's smallest nodes are blocks of 8 x 8 x 8 cells, at a byte for each cell. A block, or any larger
 cube, whose cells all have the same evidence is merged into one value.
@@ -87,8 +96,8 @@ cells in src/line_proofs.stet, and the one that cubes do merge in src/tree.stet.
 
 ## Where the proofs stop
 
-- They don't limit a call's time or memory. A scan with a huge range can still take very long, or run out
-  of memory.
+- They don't limit a call's time or memory. A scan with a long range or small cells can still take very
+  long, or run out of memory.
 - They end at the exported functions, and don't cover the generated C interface or the C++ wrapper.
 - They can't know how much stack your thread has. A release works out the most that a call can need, and
   puts it in octree.h as `octree_stet_deepest_stack`, now 160 KB. Each recursion checks what's left at run

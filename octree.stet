@@ -22,7 +22,8 @@ pub data Settings {
   // The edge of the smallest cube, from 1 to 1,000,000.
   cell_size: i32,
   // How far the sensor's readings are believed. A scan changes nothing beyond this, so it also
-  // limits what one scan can cost: up to about 180 MB at 300 cells, and 6 GB at 1,000.
+  // limits one scan's memory, which grows with the cube of `range / cell_size`: up to about 250 MB
+  // at 300 cells, and 9 GB at 1,000. So a smaller cell costs as much as a longer range.
   range: i32,
   // The evidence that a hit adds to a cell, from 1 to 127.
   hit_weight: i32,

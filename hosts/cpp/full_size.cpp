@@ -83,18 +83,21 @@ static void map_a_warehouse() {
   for (Point cell : frontier) CHECK(map.box_state(cell, cell) == State::free);
 }
 
-// The costliest scan is one in which every ray goes the whole range.
-static void scan_open_space() {
+// Every ray goes the whole range. With a fan of 180 degrees they go in every direction too, and no
+// scan takes much more memory than that.
+static void scan_open_space(int fan) {
   const warehouse::Building nothing_near{{{-1e9, -1e9, -1e9}, {1e9, 1e9, 1e9}}, {}};
-  const auto points = nothing_near.scan({0, 0, 0}, 128, 1024);
+  const auto points = nothing_near.scan({0, 0, 0}, 128, 1024, fan);
   octree::OccupancyMap map;
   const double time = milliseconds([&] { CHECK(map.add_scan({0, 0, 0}, points) == points.size()); });
-  std::printf("%.0f ms and %ld MB for a scan that's all out of range\n", time, peak_megabytes());
+  std::printf("%.0f ms and %ld MB for a fan of %d degrees that's all out of range\n", time,
+              peak_megabytes(), fan);
   CHECK(map.occupied_cells(everywhere_low, everywhere_high).empty());
   CHECK(map.box_state({30'100, -30'000, -30'000}, everywhere_high) == State::unknown);
 }
 
 int main() {
   map_a_warehouse();
-  scan_open_space();
+  scan_open_space(90);
+  scan_open_space(180);
 }

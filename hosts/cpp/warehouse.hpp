@@ -34,15 +34,16 @@ struct Building {
   Box hall;
   std::vector<Box> racks;
 
-  // One turn of a spinning lidar, whose beams fan out to 45 degrees above and below the level.
-  std::vector<octree::Point> scan(octree::Point sensor, int beams, int columns) const {
+  // One turn of a spinning lidar, whose beams fan out over `fan` degrees, around the level.
+  std::vector<octree::Point> scan(octree::Point sensor, int beams, int columns,
+                                  int fan = 90) const {
     const double pi = std::acos(-1.0);
     const Vector from{double(sensor.x), double(sensor.y), double(sensor.z)};
     std::vector<octree::Point> points;
     for (int column = 0; column < columns; column++) {
       for (int beam = 0; beam < beams; beam++) {
         const double around = 2 * pi * (column + 0.5) / columns;
-        const double up = pi / 2 * ((beam + 0.5) / beams - 0.5);
+        const double up = pi * (fan / 180.0) * ((beam + 0.5) / beams - 0.5);
         const Vector direction{std::cos(around) * std::cos(up), std::sin(around) * std::cos(up),
                                std::sin(up)};
         const double distance = measure(from, direction);
