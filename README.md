@@ -76,10 +76,12 @@ cube, whose cells all have the same evidence is merged into one value.
 These hold for every map and input. The claims are in octree.stet and laws.stet, those about a line's
 cells in src/line_proofs.stet, and the one that cubes do merge in src/tree.stet.
 
-- A new map is all unknown, and a cell only becomes free in a scan with a ray that touches it.
+- A new map is all unknown, and a cell only becomes free in a scan with a ray that touches it, if
+  only at an edge or a corner.
 - A scan updates each cell in range once: as a hit if any point is in it, or else as a pass if any ray
   crosses it. It changes no other cell, and evidence stays within its bounds.
-- With the default weights, each point in range is occupied after its scan.
+- With the default weights, each point in range is occupied after its scan. Range is measured between the
+  centers of cells, so a point that's just within it may not count.
 - A box is free exactly when all of its cells are, and occupied exactly when one of them is.
 - A line is clear exactly when all the cells that it crosses are free. Otherwise, the answer is the first
   that isn't. It crosses the cell of each of its points, even along a face, and none that it doesn't
@@ -96,6 +98,8 @@ cells in src/line_proofs.stet, and the one that cubes do merge in src/tree.stet.
 
 ## Where the proofs stop
 
+- They're about the evidence, and a free cell can still have something in it. Rays that graze a surface
+  can clear it, and so can a false reading from behind it. NOTES.md's open questions list these cases.
 - They don't limit a call's time or memory. A scan with a long range or small cells can still take very
   long, or run out of memory.
 - They end at the exported functions, and don't cover the generated C interface or the C++ wrapper.

@@ -30,6 +30,7 @@ pub data Settings {
   // The evidence that a passing ray takes away, from 1 to 127.
   pass_weight: i32,
   // The least evidence that a cell can have, from -127 to -1. A cell is free while it's negative.
+  // If this is below `-hit_weight`, a cell that has long been clear is still free after one hit.
   min_evidence: i32,
   // The most evidence that a cell can have, from 1 to 127.
   max_evidence: i32,

@@ -43,6 +43,54 @@ test "a wild reading is counted, and clears no farther than the range" {
   expect map.evidence_at(at(300)) == -1 and map.evidence_at(at(301)) == none
 }
 
+// The next five show space that's free though an obstacle may be in it. Each is an open question in
+// NOTES.md, and its answer here changes if the owner decides otherwise.
+
+test "a wild reading clears the space behind a wall, and in the end the wall" {
+  var map = new_map()
+  (wall, wild) = (at(20), point(2_147_483_647, 50, 50))
+  expect map.add_scan(at(0), [wall, wild]) == 1
+  expect map.box_state(wall, wall) == :occupied and map.box_state(at(21), at(300)) == :free
+
+  for _ in 0..4 { _ = map.add_scan(at(0), [wild]) }
+  expect map.first_obstacle(at(0), at(300)) == none
+}
+
+test "later rays that graze a floor clear its cells" {
+  var map = new_map()
+  floor = point(1050, 50, -20)
+  _ = map.add_scan(at(10, 0, 10), [floor])
+  expect map.box_state(floor, floor) == :occupied
+
+  // These stay above the floor until they land on it, a cell farther on.
+  for _ in 0..4 { _ = map.add_scan(at(-200, 0, 10), [point(1150, 50, -20)]) }
+  expect map.box_state(floor, floor) == :free
+}
+
+test "a hit that's lighter than a cell's evidence leaves it free" {
+  var map = OccupancyMap(Settings { ..default_settings(), min_evidence: -4 })
+  for _ in 0..4 { _ = map.add_scan(at(0), [at(9)]) }
+  _ = map.add_scan(at(0), [at(4)])
+  expect map.first_obstacle(at(0), at(8)) == none
+}
+
+test "a point just within the range is no hit if its cell's center is beyond it" {
+  var map = new_map()
+  _ = map.add_scan(at(290, 2), [at(310, 2)])
+
+  // This is 29,952 mm from the sensor.
+  seen = at(300, 2)
+  expect map.add_scan(point(99, 99, 50), [seen]) == 1
+  expect map.box_state(seen, seen) == :free
+}
+
+test "a ray through a corner clears one of the cells that it only touches there" {
+  var map = new_map()
+  _ = map.add_scan(at(0, 0), [at(1, 1)])
+  expect map.box_state(at(1, 0), at(1, 0)) == :free
+  expect map.box_state(at(0, 1), at(0, 1)) == :unknown
+}
+
 // Clears the cells from -16 to 15 on each axis, which merge into eight cubes, and no others. The
 // cells that it hits are a wall at x = 16.
 fn cleared_room() -> OccupancyMap {
