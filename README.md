@@ -43,6 +43,10 @@ int main() {
 | `occupied_cells(corner, opposite)` | The centers of the occupied cells in the box, for drawing |
 | `evidence_at(point)` | The cell's evidence, which is negative if it's free, or nothing if it's unknown |
 
+To ask whether a point is clear, write `box_state(point, point) == State::free`. Don't write
+`evidence_at(point) < 0`, which is true of unknown space too, since an empty `std::optional` is less than
+any number.
+
 Several threads can query one map, but not during `add_scan`. A stack of 1 MB is enough for any call,
 and 128 KB isn't. Running out of stack or memory aborts the process. NOTES.md has the finer rules, and
 dist/c/octree.h is the plain C interface.
@@ -86,7 +90,7 @@ cells in src/line_proofs.stet, and the one that cubes do merge in src/tree.stet.
 - A line is clear exactly when all the cells that it crosses are free. Otherwise, the answer is the first
   that isn't. It crosses the cell of each of its points, even along a face, and none that it doesn't
   touch. It has the same cells in both directions.
-- At every position in a free box or on a clear line, `evidence_at` is negative.
+- At every position in a free box or on a clear line, `evidence_at` has a value, and it's negative.
 - The two lists have exactly the cells that the table above says, once each, in an order that depends
   only on where the cells are.
 - A point that stands for a cell, in a list or an obstacle, is that cell's center, as NOTES.md defines it.

@@ -19,6 +19,7 @@ namespace octree {
 using Point = octree_Point;
 using Settings = octree_Settings;
 
+// A State that's been zeroed is `free`, so start your own from `unknown`.
 enum class State : octree_State {
   free = octree_State_free,
   unknown = octree_State_unknown,
@@ -58,6 +59,8 @@ class OccupancyMap {
     return add_scan(sensor, points.data(), points.size());
   }
 
+  // Returns nothing for an unknown cell. Don't write `evidence_at(point) < 0`: an empty optional is
+  // less than any number, so that's true of unknown space too. Use box_state(point, point).
   std::optional<int> evidence_at(Point point) const {
     const auto evidence = octree_OccupancyMap_evidence_at(map_.get(), &point);
     if (!evidence.is_some) return std::nullopt;

@@ -74,6 +74,15 @@ static void a_box_has_its_worst_state() {
   CHECK(map.box_state({0, 0, 0}, {900, 100, 99}) == State::occupied);
 }
 
+static void an_untouched_point_is_not_clear() {
+  OccupancyMap map;
+  map.add_scan({0, 0, 0}, {{900, 0, 0}});
+  const Point crossed{400, 0, 0}, untouched{400, 100, 0};
+  CHECK(map.box_state(crossed, crossed) == State::free);
+  CHECK(map.box_state(untouched, untouched) == State::unknown);
+  CHECK(!map.evidence_at(untouched).has_value());
+}
+
 static void a_line_stops_where_space_is_not_free() {
   OccupancyMap map;
   map.add_scan({0, 0, 0}, {{900, 0, 0}});
@@ -168,6 +177,7 @@ int main() {
   a_hit_outweighs_passing_rays();
   the_heaviest_weights_stop_at_their_bounds();
   a_box_has_its_worst_state();
+  an_untouched_point_is_not_clear();
   a_line_stops_where_space_is_not_free();
   the_frontier_is_free_space_beside_unknown();
   several_threads_can_read_one_map();
