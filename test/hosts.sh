@@ -15,6 +15,9 @@ compile() {
 compile tests
 dist/tests
 
+cc -O2 -Wall -Wextra -Werror -I dist/c hosts/c/tests.c dist/c/liboctree.a -pthread -o dist/c_tests
+dist/c_tests
+
 compile full_size
 dist/full_size
 

@@ -2,8 +2,10 @@
 #include <pthread.h>
 
 #include <cstdio>
+#include <functional>
 #include <string>
 #include <thread>
+#include <type_traits>
 #include <utility>
 #include <vector>
 
@@ -81,6 +83,20 @@ static void an_untouched_point_is_not_clear() {
   CHECK(map.box_state(crossed, crossed) == State::free);
   CHECK(map.box_state(untouched, untouched) == State::unknown);
   CHECK(!map.evidence_at(untouched).has_value());
+}
+
+using Evidence = decltype(OccupancyMap().evidence_at({}));
+
+static void evidence_does_not_compare_with_a_number() {
+  CHECK((!std::is_invocable_v<std::less<>, Evidence, int>));
+  CHECK((!std::is_invocable_v<std::greater_equal<>, Evidence, int>));
+  CHECK((!std::is_invocable_v<std::greater<>, int, Evidence>));
+}
+
+static void zeroed_values_are_unknown() {
+  CHECK(State{} == State::unknown);
+  for (State state : std::vector<State>(3)) CHECK(state == State::unknown);
+  CHECK(octree::Obstacle{}.state == State::unknown);
 }
 
 static void a_line_stops_where_space_is_not_free() {
@@ -178,6 +194,8 @@ int main() {
   the_heaviest_weights_stop_at_their_bounds();
   a_box_has_its_worst_state();
   an_untouched_point_is_not_clear();
+  evidence_does_not_compare_with_a_number();
+  zeroed_values_are_unknown();
   a_line_stops_where_space_is_not_free();
   the_frontier_is_free_space_beside_unknown();
   several_threads_can_read_one_map();
