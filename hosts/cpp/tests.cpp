@@ -1,6 +1,7 @@
 // Calls the built library as a C++ program would.
 #include <pthread.h>
 
+#include <algorithm>
 #include <cstdio>
 #include <functional>
 #include <string>
@@ -87,10 +88,33 @@ static void an_untouched_point_is_not_clear() {
 
 using Evidence = decltype(OccupancyMap().evidence_at({}));
 
-static void evidence_does_not_compare_with_a_number() {
-  CHECK((!std::is_invocable_v<std::less<>, Evidence, int>));
-  CHECK((!std::is_invocable_v<std::greater_equal<>, Evidence, int>));
-  CHECK((!std::is_invocable_v<std::greater<>, int, Evidence>));
+// Whether any of these operators compiles for an A and a B, in either order.
+template <class A, class B, class... Operators>
+constexpr bool has_any =
+    ((std::is_invocable_v<Operators, A, B> || std::is_invocable_v<Operators, B, A>) || ...);
+
+// Whether an A compares with any of these types, or converts to one.
+template <class A, class... Numbers>
+constexpr bool passes_for =
+    ((has_any<A, Numbers, std::less<>, std::less_equal<>, std::greater<>, std::greater_equal<>,
+              std::equal_to<>, std::not_equal_to<>> ||
+      std::is_convertible_v<A, Numbers>) || ...);
+
+// So nothing like `evidence_at(point) < 0` or `if (box_state(a, b))` compiles.
+static_assert(!passes_for<Evidence, bool, std::int8_t, int, long, double, std::optional<int>>);
+static_assert(!passes_for<State, bool, octree_State, int>);
+
+// Unknown space isn't `<= State::free`, and the greater of two states is the worse.
+static void states_go_from_best_to_worst() {
+  const State states[] = {State::free, State::unknown, State::occupied};
+  for (int i = 0; i < 3; i++) {
+    for (int j = 0; j < 3; j++) {
+      const State a = states[i], b = states[j];
+      CHECK((a < b) == (i < j) && (a <= b) == (i <= j));
+      CHECK((a > b) == (i > j) && (a >= b) == (i >= j));
+      CHECK(std::max(a, b) == states[std::max(i, j)]);
+    }
+  }
 }
 
 static void zeroed_values_are_unknown() {
@@ -194,7 +218,7 @@ int main() {
   the_heaviest_weights_stop_at_their_bounds();
   a_box_has_its_worst_state();
   an_untouched_point_is_not_clear();
-  evidence_does_not_compare_with_a_number();
+  states_go_from_best_to_worst();
   zeroed_values_are_unknown();
   a_line_stops_where_space_is_not_free();
   the_frontier_is_free_space_beside_unknown();
