@@ -27,13 +27,10 @@
   along that very ray would stop there as unknown.
 - **Should a scan that needs too much memory be refused?** Now it aborts the process. The spec gives no
   budget, and a limit on the settings would also refuse small cells in a small room, which are cheap.
-- **May the C++ interface change, so that unknown space can't be mistaken for free?** `evidence_at(p) < 0`
-  compiles and is true of an unknown cell, and a zeroed `State` is `free`. Today there are only warnings in
-  the header. Wrapping the evidence in a struct and putting `unknown` first would rule both out, but callers
-  of `evidence_at` would have to be edited, and any saved `State` would change its meaning.
 
 ## Rules that must always hold
-1. Space that no ray has touched is never reported as clear.
+1. Space that no ray has touched is never reported as clear, nor mistaken for it by a plain comparison
+   or a zeroed value.
 2. One scan updates a cell once, however many of its rays reach that cell.
 3. Within a scan, a hit outweighs any rays that pass through the same cell.
 4. Merging uniform cubes never changes the answer to a query.

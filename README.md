@@ -41,11 +41,23 @@ int main() {
 | `first_obstacle(from, to)` | The first cell on the line that's occupied or unknown, or nothing if the line is clear |
 | `frontier(corner, opposite)` | The centers of the free cells in the box that share a face with an unknown cell |
 | `occupied_cells(corner, opposite)` | The centers of the occupied cells in the box, for drawing |
-| `evidence_at(point)` | The cell's evidence, which is negative if it's free, or nothing if it's unknown |
+| `evidence_at(point)` | Whether the cell `is_known`, and the `value` of its evidence, which is negative if it's free, and 0 if it's unknown |
 
-To ask whether a point is clear, write `box_state(point, point) == State::free`. Don't write
-`evidence_at(point) < 0`, which is true of unknown space too, since an empty `std::optional` is less than
-any number.
+To ask whether a point is clear, write `box_state(point, point) == State::free`. The answer of
+`evidence_at` can't be compared with a number, so read its fields:
+
+```cpp
+const octree::Evidence evidence = map.evidence_at({2050, 50, 50});
+if (evidence.is_known) {
+  std::printf("%d\n", evidence.value);
+} else {
+  std::puts("unknown");
+}
+```
+
+A zeroed `State` or `Evidence` is unknown. In C++, states compare as `free < unknown < occupied`. In C
+they're plain numbers, with 0 for unknown, 1 for free and 2 for occupied, so test for
+`== octree_State_free`.
 
 Several threads can query one map, but not during `add_scan`. A stack of 1 MB is enough for any call,
 and 128 KB isn't. Running out of stack or memory aborts the process. NOTES.md has the finer rules, and
@@ -116,6 +128,8 @@ cells in src/line_proofs.stet, and the one that cubes do merge in src/tree.stet.
 test/hosts.sh tests these on a release of the library:
 
 - The C++ wrapper, and queries from several threads.
+- That a zeroed state is unknown and an unknown cell's evidence reads as 0, in C and C++, and that
+  comparing the answer of `evidence_at` with a number doesn't compile in C++.
 - That every call runs on a thread with a stack of 1 MB, at the tree's full depth, and that the release's
   own figure is under that.
 - The full-size run. It prints its times and memory, and sets no limit on them.

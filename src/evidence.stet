@@ -4,8 +4,9 @@
 // It fits in a byte with one value to spare, which a Block uses for none.
 pub type Evidence = i8 where -127 <= it
 
-// What's known of some space. Only `free` means that it's clear.
-pub type State = free | unknown | occupied
+// What's known of some space. Only `free` means that it's clear. `unknown` comes first so that it's
+// what a zeroed State means in C.
+pub type State = unknown | free | occupied
 
 // What all the rays of one scan, taken together, did to a cell.
 pub type Mark = untouched | passed | hit

@@ -44,7 +44,10 @@ static void map_a_warehouse() {
   std::printf("%.1f ms for a scan of %zu points\n", scanning / scans, points.size());
 
   const double reading = milliseconds([&] {
-    for (Point point : points) CHECK(map.evidence_at(point).value() >= 0);
+    for (Point point : points) {
+      const auto evidence = map.evidence_at(point);
+      CHECK(evidence.is_known && evidence.value >= 0);
+    }
   });
   std::printf("%.2f us for a cell's evidence\n", 1000 * reading / points.size());
 

@@ -19,11 +19,26 @@ namespace octree {
 using Point = octree_Point;
 using Settings = octree_Settings;
 
-// A State that's been zeroed is `free`, so start your own from `unknown`.
+// A State that's been zeroed is `unknown`.
 enum class State : octree_State {
-  free = octree_State_free,
   unknown = octree_State_unknown,
+  free = octree_State_free,
   occupied = octree_State_occupied,
+};
+
+// States compare as free < unknown < occupied. By their numbers, `state <= State::free` would be
+// true of unknown space, and std::max of free and unknown would be free.
+constexpr bool operator<(State a, State b) {
+  return a != b && (a == State::free || b == State::occupied);
+}
+constexpr bool operator>(State a, State b) { return b < a; }
+constexpr bool operator<=(State a, State b) { return !(b < a); }
+constexpr bool operator>=(State a, State b) { return !(a < b); }
+
+// A cell's evidence. It's not a std::optional, since an empty one is less than any number.
+struct Evidence {
+  bool is_known = false;
+  int value = 0;  // Negative only if the cell is free. It's 0 if the cell is unknown.
 };
 
 // A cell that isn't known to be clear. Its state is occupied or unknown.
@@ -59,12 +74,10 @@ class OccupancyMap {
     return add_scan(sensor, points.data(), points.size());
   }
 
-  // Returns nothing for an unknown cell. Don't write `evidence_at(point) < 0`: an empty optional is
-  // less than any number, so that's true of unknown space too. Use box_state(point, point).
-  std::optional<int> evidence_at(Point point) const {
+  Evidence evidence_at(Point point) const {
     const auto evidence = octree_OccupancyMap_evidence_at(map_.get(), &point);
-    if (!evidence.is_some) return std::nullopt;
-    return evidence.value;
+    if (!evidence.is_some) return {};
+    return {true, evidence.value};
   }
 
   State box_state(Point corner, Point opposite) const {

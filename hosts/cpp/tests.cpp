@@ -16,8 +16,12 @@
 using octree::OccupancyMap;
 using octree::Point;
 using octree::State;
+using Evidence = decltype(OccupancyMap().evidence_at({}));
 
 static bool same(Point a, Point b) { return a.x == b.x && a.y == b.y && a.z == b.z; }
+
+static bool is_unknown(Evidence found) { return !found.is_known && found.value == 0; }
+static bool is_known_as(Evidence found, int value) { return found.is_known && found.value == value; }
 
 static std::string refusal(std::int32_t octree::Settings::*field) {
   auto settings = octree::default_settings();
@@ -43,13 +47,13 @@ static void bad_settings_throw() {
 static void a_hit_outweighs_passing_rays() {
   OccupancyMap map;
   CHECK(map.add_scan({0, 0, 0}, {}) == 0);
-  CHECK(map.evidence_at({0, 0, 0}) == std::nullopt);
+  CHECK(is_unknown(map.evidence_at({0, 0, 0})));
 
   CHECK(map.add_scan({0, 0, 0}, {{900, 0, 0}, {400, 0, 0}, {900, 0, 0}, {0, INT32_MIN, 0}}) == 1);
-  CHECK(map.evidence_at({200, 0, 0}) == -1);
-  CHECK(map.evidence_at({400, 0, 0}) == 3);
-  CHECK(map.evidence_at({900, 0, 0}) == 3);
-  CHECK(map.evidence_at({1000, 0, 0}) == std::nullopt);
+  CHECK(is_known_as(map.evidence_at({200, 0, 0}), -1));
+  CHECK(is_known_as(map.evidence_at({400, 0, 0}), 3));
+  CHECK(is_known_as(map.evidence_at({900, 0, 0}), 3));
+  CHECK(is_unknown(map.evidence_at({1000, 0, 0})));
 }
 
 // The built library updates a block with vector instructions, whose lanes these sums could overflow.
@@ -64,9 +68,9 @@ static void the_heaviest_weights_stop_at_their_bounds() {
     map.add_scan({0, 0, 0}, {end});
     return map.evidence_at(cell);
   };
-  for (int expected : {-127, -127}) CHECK(after_scan_to(beyond) == expected);
-  for (int expected : {0, 127, 127}) CHECK(after_scan_to(cell) == expected);
-  for (int expected : {0, -127}) CHECK(after_scan_to(beyond) == expected);
+  for (int expected : {-127, -127}) CHECK(is_known_as(after_scan_to(beyond), expected));
+  for (int expected : {0, 127, 127}) CHECK(is_known_as(after_scan_to(cell), expected));
+  for (int expected : {0, -127}) CHECK(is_known_as(after_scan_to(beyond), expected));
 }
 
 static void a_box_has_its_worst_state() {
@@ -83,10 +87,8 @@ static void an_untouched_point_is_not_clear() {
   const Point crossed{400, 0, 0}, untouched{400, 100, 0};
   CHECK(map.box_state(crossed, crossed) == State::free);
   CHECK(map.box_state(untouched, untouched) == State::unknown);
-  CHECK(!map.evidence_at(untouched).has_value());
+  CHECK(is_unknown(map.evidence_at(untouched)));
 }
-
-using Evidence = decltype(OccupancyMap().evidence_at({}));
 
 // Whether any of these operators compiles for an A and a B, in either order.
 template <class A, class B, class... Operators>
@@ -121,6 +123,7 @@ static void zeroed_values_are_unknown() {
   CHECK(State{} == State::unknown);
   for (State state : std::vector<State>(3)) CHECK(state == State::unknown);
   CHECK(octree::Obstacle{}.state == State::unknown);
+  CHECK(is_unknown(Evidence{}));
 }
 
 static void a_line_stops_where_space_is_not_free() {
@@ -167,8 +170,8 @@ static void a_map_can_be_moved() {
   first.add_scan({0, 0, 0}, {{400, 0, 0}});
   second.add_scan({0, 0, 0}, {{900, 0, 0}});
   second = std::move(first);
-  CHECK(second.evidence_at({400, 0, 0}) == 3);
-  CHECK(second.evidence_at({900, 0, 0}) == std::nullopt);
+  CHECK(is_known_as(second.evidence_at({400, 0, 0}), 3));
+  CHECK(is_unknown(second.evidence_at({900, 0, 0})));
 }
 
 // Takes each call to the bottom of the tree, and has a cube merge, split again and be freed.
@@ -186,7 +189,7 @@ static void make_every_call(int low) {
   CHECK(map.frontier(first, last).size() == 16 * 16 * 16 - 15 * 14 * 14);
 
   map.add_scan(last, {last});
-  CHECK(map.evidence_at(last) == 2);
+  CHECK(is_known_as(map.evidence_at(last), 2));
   CHECK(map.box_state(first, last) == State::occupied);
   CHECK(same(map.first_obstacle(first, last).value().center, last));
 
