@@ -43,7 +43,32 @@ test "a wild reading is counted, and clears no farther than the range" {
   expect map.evidence_at(at(300)) == -1 and map.evidence_at(at(301)) == none
 }
 
-// The next five show space that's free though an obstacle may be in it. Each is an open question in
+test "a point just within the range is a hit, though its cell's center is beyond it" {
+  var map = new_map()
+  _ = map.add_scan(at(290, 2), [at(310, 2)])
+
+  // This is 29,952 mm from the sensor.
+  seen = at(300, 2)
+  expect map.add_scan(point(99, 99, 50), [seen]) == 0
+  expect map.box_state(seen, seen) == :occupied and map.evidence_at(seen) == 2
+}
+
+test "a point exactly at the range is a hit, and one just past it isn't" {
+  // Both points are in one cell.
+  (sensor, exact, past) = (point(99, 99, 50), point(16_227, 25_395, 50), point(16_227, 25_396, 50))
+  var first = new_map(), second = new_map(), both = new_map()
+  expect first.add_scan(sensor, [exact]) == 0 and first.evidence_at(exact) == 3
+  expect second.add_scan(sensor, [past]) == 1 and second.evidence_at(past) == none
+  expect both.add_scan(sensor, [exact, past]) == 1 and both.evidence_at(past) == 3
+}
+
+test "a point just past the range is a hit if its cell's center is within it" {
+  var map = new_map()
+  seen = point(30_099, 99, 99)
+  expect map.add_scan(point(0, 0, 0), [seen]) == 0 and map.evidence_at(seen) == 3
+}
+
+// The next four show space that's free though an obstacle may be in it. Each is an open question in
 // NOTES.md, and its answer here changes if the owner decides otherwise.
 
 test "a wild reading clears the space behind a wall, and in the end the wall" {
@@ -72,16 +97,6 @@ test "a hit that's lighter than a cell's evidence leaves it free" {
   for _ in 0..4 { _ = map.add_scan(at(0), [at(9)]) }
   _ = map.add_scan(at(0), [at(4)])
   expect map.first_obstacle(at(0), at(8)) == none
-}
-
-test "a point just within the range is no hit if its cell's center is beyond it" {
-  var map = new_map()
-  _ = map.add_scan(at(290, 2), [at(310, 2)])
-
-  // This is 29,952 mm from the sensor.
-  seen = at(300, 2)
-  expect map.add_scan(point(99, 99, 50), [seen]) == 1
-  expect map.box_state(seen, seen) == :free
 }
 
 test "a ray through a corner clears one of the cells that it only touches there" {
