@@ -127,6 +127,14 @@ export fn OccupancyMap.add_scan(edit self, sensor: Point, points: [Point]) -> Si
     }
   }
 
+  // Whatever the grid, no point within the range is thrown away.
+  claim every point in points {
+    (x, y, z) = (point.x - sensor.x, point.y - sensor.y, point.z - sensor.z)
+    if x * x + y * y + z * z <= @range * @range {
+      @evidence_at(point) == @weights.updated((old self).evidence_at(point), :hit)
+    }
+  }
+
   scan = Scan(Sensor { position: sensor, range: @range }, points, @cell_size)
   @tree.add(scan, @weights)
   scan.out_of_range

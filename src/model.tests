@@ -106,16 +106,25 @@ pub fn scan_hits(sensor: Point, points: [Point], size: Int, range: Int) -> Map<C
   var is_hit = Map<Cell, Bool>()
   for end in points {
     for crossed in line_cells(sensor, end, size, reach: range / size) {
-      if is_in_range(cell_at(sensor, size), crossed, size, range) {
-        is_hit[crossed] = points.any(other => cell_at(other, size) == crossed)
+      if are_centers_in_range(cell_at(sensor, size), crossed, size, range) {
+        is_hit[crossed] = false
       }
     }
+  }
+
+  for end in points {
+    if is_in_range(sensor, end, size, range) { is_hit[cell_at(end, size)] = true }
   }
 
   is_hit
 }
 
-fn is_in_range(a: Cell, b: Cell, size: Int, range: Int) -> Bool {
+fn is_in_range(a: Point, b: Point, size: Int, range: Int) -> Bool {
+  square(Int(a.x) - b.x) + square(Int(a.y) - b.y) + square(Int(a.z) - b.z) <= square(range)
+    or are_centers_in_range(cell_at(a, size), cell_at(b, size), size, range)
+}
+
+fn are_centers_in_range(a: Cell, b: Cell, size: Int, range: Int) -> Bool {
   square((a.x - b.x) * size) + square((a.y - b.y) * size) + square((a.z - b.z) * size)
     <= square(range)
 }
@@ -141,7 +150,7 @@ pub fn Grid.add_scan(edit self, sensor: Point, points: [Point]) {
 }
 
 pub fn Grid.count_out_of_range(self, sensor: Point, points: [Point]) -> Int {
-  points.count(end => not is_in_range(cell_at(sensor, @size), cell_at(end, @size), @size, @range))
+  points.count(end => not is_in_range(sensor, end, @size, @range))
 }
 
 pub fn Grid.state(self, of: Cell) -> State {
