@@ -18,10 +18,6 @@
   reading could otherwise fill memory. So the range is a setting. Such a ray clears space up to the
   range, and marks no obstacle. If the reading is false, that clears the space behind a wall at once, and
   a few such scans can clear the wall. Ignoring the ray would be safer, but would leave an open hall unknown.
-- **Should range be measured to the point itself?** It's measured from the center of the sensor's cell to
-  the center of the other cell. So a point that's within range by less than a cell's diagonal (173 mm by
-  default) may count as beyond it, and its cell stays as it was, even if that's free. Measuring to the
-  point would record it, but a scan could then change cells past the range.
 - **Has a ray touched a cell if it meets only its edge or corner?** Here it has, for the cell that it goes
   round by (see below), so that cell can become free with no part of the ray inside it. If it hadn't, a line
   along that very ray would stop there as unknown.
@@ -39,6 +35,7 @@
 7. No position or setting that the C++ program passes in can crash it, short of running out of memory
    or stack.
 8. Every call ends.
+9. Every point no farther than the range from the sensor is a hit in its scan.
 
 ## Other rules
 - A cell is occupied if its evidence is 0 or more. A cell that a ray has touched never becomes unknown again.

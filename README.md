@@ -59,6 +59,10 @@ A zeroed `State` or `Evidence` is unknown. In C++, states compare as `free < unk
 they're plain numbers, with 0 for unknown, 1 for free and 2 for occupied, so test for
 `== octree_State_free`.
 
+A point is in range, and so a hit, if it's no farther than the range from the sensor, or if its cell's
+center is no farther than that from the center of the sensor's cell. Rays clear only the cells that are
+in range by the second measure.
+
 Several threads can query one map, but not during `add_scan`. A stack of 1 MB is enough for any call,
 and 128 KB isn't. Running out of stack or memory aborts the process. NOTES.md has the finer rules, and
 dist/c/octree.h is the plain C interface.
@@ -94,10 +98,11 @@ cells in src/line_proofs.stet, and the one that cubes do merge in src/tree.stet.
 
 - A new map is all unknown, and a cell only becomes free in a scan with a ray that touches it, if
   only at an edge or a corner.
-- A scan updates each cell in range once: as a hit if any point is in it, or else as a pass if any ray
-  crosses it. It changes no other cell, and evidence stays within its bounds.
-- With the default weights, each point in range is occupied after its scan. Range is measured between the
-  centers of cells, so a point that's just within it may not count.
+- A scan updates each cell once: as a hit if a point in range is in it, or else as a pass if it's in range
+  and any ray crosses it. It changes no other cell, and evidence stays within its bounds.
+- Every point no farther than the range from the sensor is a hit, and the count that a scan returns is
+  of the points that aren't in range. With the default weights, each point in range is occupied after
+  its scan.
 - A box is free exactly when all of its cells are, and occupied exactly when one of them is.
 - A line is clear exactly when all the cells that it crosses are free. Otherwise, the answer is the first
   that isn't. It crosses the cell of each of its points, even along a face, and none that it doesn't

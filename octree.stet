@@ -21,7 +21,7 @@ import ./src/tree { Tree }
 pub data Settings {
   // The edge of the smallest cube, from 1 to 1,000,000.
   cell_size: i32,
-  // How far the sensor's readings are believed. A scan changes nothing beyond this, so it also
+  // How far the sensor's readings are believed. Rays clear nothing beyond this, so it also
   // limits one scan's memory, which grows with the cube of `range / cell_size`: up to about 250 MB
   // at 300 cells, and 9 GB at 1,000. So a smaller cell costs as much as a longer range.
   range: i32,
@@ -110,7 +110,7 @@ export fn OccupancyMap.add_scan(edit self, sensor: Point, points: [Point]) -> Si
   }
 
   claim @cell_size == old @cell_size and @range == old @range and @weights == old @weights
-  claim result == points.count(point => not scanner.reaches(cell_of(point, @cell_size), @cell_size))
+  claim result == points.count(point => not scanner.is_in_range(point, @cell_size))
 
   // Space that no ray crosses never becomes clear.
   claim every cell: Cell {
@@ -123,7 +123,7 @@ export fn OccupancyMap.add_scan(edit self, sensor: Point, points: [Point]) -> Si
   claim if @weights.hit + @weights.lowest >= 0 {
     every point in points {
       cell = cell_of(point, @cell_size)
-      if scanner.reaches(cell, @cell_size) { @tree.state(cell) == :occupied }
+      if scanner.is_in_range(point, @cell_size) { @tree.state(cell) == :occupied }
     }
   }
 

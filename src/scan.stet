@@ -21,20 +21,38 @@ pub spec fn Sensor.reaches(self, cell: Cell, cell_size: CellSize) -> Bool {
   cell_size * cell_size * cell.distance_squared(cell_of(@position, cell_size)) <= @range * @range
 }
 
+// Whether a point counts as a hit, either by its own distance or by its cell's.
+pub spec fn Sensor.is_in_range(self, point: Point, cell_size: CellSize) -> Bool {
+  @is_near(point) or @reaches(cell_of(point, cell_size), cell_size)
+}
+
+// Whether the point's exact distance is at most the range.
+fn Sensor.is_near(self, point: Point) -> Bool {
+  (x, y, z) =
+    (i128(point.x) - @position.x, i128(point.y) - @position.y, i128(point.z) - @position.z)
+  x * x + y * y + z * z <= Int(@range) * @range
+}
+
+pub spec fn Sensor.hits(self, points: [Point], cell_size: CellSize, cell: Cell) -> Bool {
+  any point in points {
+    cell_of(point, cell_size) == cell and @is_in_range(point, cell_size)
+  }
+}
+
 pub spec fn Sensor.ray(self, point: Point, cell_size: CellSize) -> Line {
   Line { from: @position, to: point, cell_size }
 }
 
 // What a scan of these points does to a cell. Neither their order nor any repeats can matter.
 pub spec fn Sensor.mark(self, points: [Point], cell_size: CellSize, cell: Cell) -> Mark {
+  if @hits(points, cell_size, cell) { return :hit }
   if not @reaches(cell, cell_size) { return :untouched }
-  if any point in points { cell_of(point, cell_size) == cell } { return :hit }
   if any point in points { @ray(point, cell_size).crosses(cell) } { return :passed }
   :untouched
 }
 
-// The cells whose centers are within the sensor's range of the center of its own cell. Going by
-// whole cells means that no ray can clear a cell in which another's hit was too far away to count.
+// The cells that a ray can clear, whose centers are within range of the center of the sensor's.
+// Any point in one is in range, so no ray clears a cell in which a hit was too far away to count.
 type Reach { center: Cell, radius_squared: Int }
 
 fn Reach.new(sensor: Sensor, cell_size: CellSize) -> Reach {
@@ -72,8 +90,7 @@ pub spec fn mark_in(blocks: Map<Cell, Marks>, cell: Cell) -> Mark {
 
 pub fn Scan.new(sensor: Sensor, points: [Point], cell_size: CellSize) -> Scan {
   claim every cell: Cell { result.mark_at(cell) == sensor.mark(points, cell_size, cell) }
-  claim result.out_of_range
-    == points.count(point => not sensor.reaches(cell_of(point, cell_size), cell_size))
+  claim result.out_of_range == points.count(point => not sensor.is_in_range(point, cell_size))
 
   reach = Reach(sensor, cell_size)
   var blocks = Map<Cell, Marks>(), out_of_range: Size = 0
@@ -93,15 +110,18 @@ pub fn Scan.new(sensor: Sensor, points: [Point], cell_size: CellSize) -> Scan {
   spec passed = blocks
   for done, point in points {
     invariant out_of_range
-      == points[..done].count(earlier => not sensor.reaches(cell_of(earlier, cell_size), cell_size))
+      == points[..done].count(earlier => not sensor.is_in_range(earlier, cell_size))
     invariant every cell: Cell {
-      is_hit = any earlier in points[..done] { cell_of(earlier, cell_size) == cell }
       mark_in(blocks, cell)
-        == if is_hit and reach.covers(cell) { :hit } else { mark_in(passed, cell) }
+        == if sensor.hits(points[..done], cell_size, cell) { :hit } else { mark_in(passed, cell) }
     }
 
     cell = cell_of(point, cell_size)
-    if reach.has(cell) { mark_hit(edit blocks, cell) } else { out_of_range += 1 }
+    if reach.has(cell) or sensor.is_near(point) {
+      mark_hit(edit blocks, cell)
+    } else {
+      out_of_range += 1
+    }
   }
 
   Scan { blocks, out_of_range }
