@@ -68,16 +68,40 @@ test "a point just past the range is a hit if its cell's center is within it" {
   expect map.add_scan(point(0, 0, 0), [seen]) == 0 and map.evidence_at(seen) == 3
 }
 
+const false_reading = Point { x: 65_535, y: 50, z: 50 }
+
+test "a wild reading stops at a wall that its own scan hits" {
+  var map = new_map()
+  expect map.add_scan(at(0), each([at(20), false_reading], [false_reading, at(20)])) == 1
+  expect [19, 20, 21, 300].map(x => map.evidence_at(at(x))) == [-1, 3, none, none]
+}
+
+test "a ray to a point in range goes on past a hit, where a wild reading stops" {
+  var map = new_map()
+  expect map.add_scan(at(0), [at(20), false_reading, at(50)]) == 1
+  expect [20, 21, 49, 50, 51].map(x => map.evidence_at(at(x))) == [3, -1, -1, 3, none]
+}
+
+test "a ray goes on past a hit if its point is in range only by its exact distance" {
+  var map = new_map()
+  expect map.add_scan(point(99, 99, 50), [at(20, 1), at(300, 2)]) == 0
+  expect [at(20, 1), at(21, 1), at(299, 2)].map(on_ray => map.evidence_at(on_ray)) == [3, -1, -1]
+}
+
+test "a hit in the sensor's own cell stops a wild reading at once" {
+  var map = new_map()
+  expect map.add_scan(at(0), [false_reading, at(0)]) == 1
+  expect map.evidence_at(at(0)) == 3 and map.frontier(least, most) == []
+}
+
 // The next four show space that's free though an obstacle may be in it. Each is an open question in
 // NOTES.md, and its answer here changes if the owner decides otherwise.
 
-test "a wild reading clears the space behind a wall, and in the end the wall" {
+test "a wild reading clears a wall that only earlier scans hit, and the space behind it" {
   var map = new_map()
-  (wall, wild) = (at(20), point(2_147_483_647, 50, 50))
-  expect map.add_scan(at(0), [wall, wild]) == 1
-  expect map.box_state(wall, wall) == :occupied and map.box_state(at(21), at(300)) == :free
-
-  for _ in 0..4 { _ = map.add_scan(at(0), [wild]) }
+  _ = map.add_scan(at(0), [at(20)])
+  for _ in 0..4 { _ = map.add_scan(at(0), [false_reading]) }
+  expect [20, 300, 301].map(x => map.evidence_at(at(x))) == [-1, -3, none]
   expect map.first_obstacle(at(0), at(300)) == none
 }
 

@@ -56,6 +56,18 @@ static void a_hit_outweighs_passing_rays() {
   CHECK(is_unknown(map.evidence_at({1000, 0, 0})));
 }
 
+static void a_false_reading_stops_at_a_wall() {
+  const Point wall{2050, 50, 50}, far{65535, 50, 50};
+  for (const auto &points : {std::vector{wall, far}, std::vector{far, wall}}) {
+    OccupancyMap map;
+    CHECK(map.add_scan({50, 50, 50}, points) == 1);
+    CHECK(is_known_as(map.evidence_at({1950, 50, 50}), -1));
+    CHECK(is_known_as(map.evidence_at(wall), 3));
+    CHECK(is_unknown(map.evidence_at({2150, 50, 50})));
+    CHECK(is_unknown(map.evidence_at({30050, 50, 50})));
+  }
+}
+
 // The built library updates a block with vector instructions, whose lanes these sums could overflow.
 static void the_heaviest_weights_stop_at_their_bounds() {
   auto settings = octree::default_settings();
@@ -218,6 +230,7 @@ static void every_call_fits_the_promised_stack() {
 int main() {
   bad_settings_throw();
   a_hit_outweighs_passing_rays();
+  a_false_reading_stops_at_a_wall();
   the_heaviest_weights_stop_at_their_bounds();
   a_box_has_its_worst_state();
   an_untouched_point_is_not_clear();
