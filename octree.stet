@@ -119,6 +119,22 @@ export fn OccupancyMap.add_scan(edit self, sensor: Point, points: [Point]) -> Si
     }
   }
 
+  // Behind a wall that this scan hits, only a ray to a point in range changes anything.
+  claim every cell: Cell {
+    if @tree.holds(cell) != (old @tree).holds(cell) and not scanner.hits(points, @cell_size, cell) {
+      any point in points {
+        ray = scanner.ray(point, @cell_size)
+        is_open = every earlier: Cell {
+          if ray.crosses(earlier) and ray.is_in_order(earlier, cell) {
+            not scanner.hits(points, @cell_size, earlier)
+          }
+        }
+
+        ray.crosses(cell) and (is_open or scanner.is_in_range(point, @cell_size))
+      }
+    }
+  }
+
   // With weights like the defaults, all that the sensor has just seen is an obstacle.
   claim if @weights.hit + @weights.lowest >= 0 {
     every point in points {

@@ -94,6 +94,25 @@ test "a hit in the sensor's own cell stops a wild reading at once" {
   expect map.evidence_at(at(0)) == 3 and map.frontier(least, most) == []
 }
 
+test "wild readings from straight behind a scan's points change nothing" (
+  sensor: Near,
+  offsets: FewPoints,
+  size: Small,
+) {
+  from = sensor.point()
+  walls = offsets.map(offset => moved(from, offset, 1))
+  wild = offsets.map(offset => moved(from, offset, 1000))
+  settings = Settings { ..default_settings(), cell_size: size, range: 40 }
+  var clean = OccupancyMap(settings), noisy = OccupancyMap(settings)
+  _ = clean.add_scan(from, walls)
+  _ = noisy.add_scan(from, each(wild + walls, walls + wild))
+  expect noisy.tree.root == clean.tree.root
+}
+
+fn moved(from: Point, offset: Near, times: Int) -> Point {
+  point(from.x + times * offset.x, from.y + times * offset.y, from.z + times * offset.z)
+}
+
 // The next four show space that's free though an obstacle may be in it. Each is an open question in
 // NOTES.md, and its answer here changes if the owner decides otherwise.
 

@@ -105,15 +105,17 @@ fn is_crossed(box: [Span; 3], size: Int) -> Bool {
 pub fn scan_hits(sensor: Point, points: [Point], size: Int, range: Int) -> Map<Cell, Bool> {
   var is_hit = Map<Cell, Bool>()
   for end in points {
-    for crossed in line_cells(sensor, end, size, reach: range / size) {
-      if are_centers_in_range(cell_at(sensor, size), crossed, size, range) {
-        is_hit[crossed] = false
-      }
-    }
+    if is_in_range(sensor, end, size, range) { is_hit[cell_at(end, size)] = true }
   }
 
   for end in points {
-    if is_in_range(sensor, end, size, range) { is_hit[cell_at(end, size)] = true }
+    for crossed in line_cells(sensor, end, size, reach: range / size) {
+      if is_hit.get(crossed) == true {
+        if not is_in_range(sensor, end, size, range) { break }
+      } else if are_centers_in_range(cell_at(sensor, size), crossed, size, range) {
+        is_hit[crossed] = false
+      }
+    }
   }
 
   is_hit

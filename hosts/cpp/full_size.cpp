@@ -86,6 +86,27 @@ static void map_a_warehouse() {
   for (Point cell : frontier) CHECK(map.box_state(cell, cell) == State::free);
 }
 
+// One beam in 1,000 also gives a false reading, from far behind what it hit.
+static void scan_a_hall_with_false_readings() {
+  const auto building = warehouse::build(24'000, 12'000, 6'000);
+  octree::OccupancyMap map;
+  for (int i = 0; i < 36; i++) {
+    const Point sensor{1'000 + 600 * i, 30, 1'530};
+    auto points = building.scan(sensor, 128, 1024);
+    const std::size_t real = points.size();
+    for (std::size_t beam = i; beam < real; beam += 1'000) {
+      const Point hit = points[beam];
+      points.push_back({sensor.x + 50 * (hit.x - sensor.x), sensor.y + 50 * (hit.y - sensor.y),
+                        sensor.z + 50 * (hit.z - sensor.z)});
+    }
+    CHECK(map.add_scan(sensor, points) == points.size() - real);
+  }
+
+  // Any free space outside the walls would have a frontier.
+  CHECK(map.frontier(everywhere_low, everywhere_high).size() ==
+        map.frontier({-20, -6'020, -20}, {24'020, 6'020, 6'020}).size());
+}
+
 // Every ray goes the whole range. With a fan of 180 degrees they go in every direction too, and no
 // scan takes much more memory than that.
 static void scan_open_space(int fan) {
@@ -101,6 +122,7 @@ static void scan_open_space(int fan) {
 
 int main() {
   map_a_warehouse();
+  scan_a_hall_with_false_readings();
   scan_open_space(90);
   scan_open_space(180);
 }
