@@ -14,10 +14,6 @@
   is unknown and not occupied. There's no query that looks through unknown space.
 - **What are "the edges of unexplored space"?** Here, the free cells that share a face with an unknown
   cell, since those are places that a robot can go to see more.
-- **What about a reading from beyond the sensor's range?** The spec gives no range, but one wild
-  reading could otherwise fill memory. So the range is a setting. Such a ray clears space up to the
-  range, and marks no obstacle. If the reading is false, that clears the space behind a wall at once, and
-  a few such scans can clear the wall. Ignoring the ray would be safer, but would leave an open hall unknown.
 - **Has a ray touched a cell if it meets only its edge or corner?** Here it has, for the cell that it goes
   round by (see below), so that cell can become free with no part of the ray inside it. If it hadn't, a line
   along that very ray would stop there as unknown.
@@ -36,6 +32,7 @@
    or stack.
 8. Every call ends.
 9. Every point no farther than the range from the sensor is a hit in its scan.
+10. An out-of-range ray clears nothing past a cell that its own scan hits, whatever the order of the points.
 
 ## Other rules
 - A cell is occupied if its evidence is 0 or more. A cell that a ray has touched never becomes unknown again.

@@ -63,6 +63,11 @@ A point is in range, and so a hit, if it's no farther than the range from the se
 center is no farther than that from the center of the sensor's cell. Rays clear only the cells that are
 in range by the second measure.
 
+A point that's out of range is counted, and marks no obstacle. Its ray stops at the first cell that the
+same scan hits, even the sensor's own. A cell that's occupied only from earlier scans doesn't stop it,
+so an obstacle that has left an open hall still clears. **A false ray that meets no hit of its own scan
+still clears space, so the driver must still drop invalid points.**
+
 Several threads can query one map, but not during `add_scan`. A stack of 1 MB is enough for any call,
 and 128 KB isn't. Running out of stack or memory aborts the process. NOTES.md has the finer rules, and
 dist/c/octree.h is the plain C interface.
@@ -99,10 +104,12 @@ cells in src/line_proofs.stet, and the one that cubes do merge in src/tree.stet.
 - A new map is all unknown, and a cell only becomes free in a scan with a ray that touches it, if
   only at an edge or a corner.
 - A scan updates each cell once: as a hit if a point in range is in it, or else as a pass if it's in range
-  and any ray crosses it. It changes no other cell, and evidence stays within its bounds.
+  and any ray gets to it. It changes no other cell, and evidence stays within its bounds.
 - Every point no farther than the range from the sensor is a hit, and the count that a scan returns is
   of the points that aren't in range. With the default weights, each point in range is occupied after
   its scan.
+- The ray of a point that's out of range changes nothing past a cell that the same scan hits, whatever
+  the order of the points. The ray of a point in range goes on through such cells.
 - A box is free exactly when all of its cells are, and occupied exactly when one of them is.
 - A line is clear exactly when all the cells that it crosses are free. Otherwise, the answer is the first
   that isn't. It crosses the cell of each of its points, even along a face, and none that it doesn't
@@ -137,7 +144,8 @@ test/hosts.sh tests these on a release of the library:
   comparing the answer of `evidence_at` with a number doesn't compile in C++.
 - That every call runs on a thread with a stack of 1 MB, at the tree's full depth, and that the release's
   own figure is under that.
-- The full-size run. It prints its times and memory, and sets no limit on them.
+- The full-size run, which includes 36 scans of a hall with false far readings. It prints its times and
+  memory, and sets no limit on them.
 
 Every query is also compared with a plain grid that merges nothing (src/model.tests), on generated scans.
 octree.tests does that near the origin. extremes.tests does it across the 32-bit range and at its ends,

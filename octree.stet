@@ -99,7 +99,8 @@ export fn OccupancyMap.new(settings: Settings) -> OccupancyMap fails BadSetting 
 }
 
 // Adds one scan, which has a ray from the sensor to each point. Returns how many of the points were
-// out of range. Their rays clear space as far as the range, and mark no obstacle.
+// out of range, both by their exact distance and between the centers of cells. Their rays mark no
+// obstacle, and clear space as far as the range or the first cell that this scan hits.
 export fn OccupancyMap.add_scan(edit self, sensor: Point, points: [Point]) -> Size {
   spec scanner = Sensor { position: sensor, range: old @range }
 

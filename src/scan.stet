@@ -43,11 +43,31 @@ pub spec fn Sensor.ray(self, point: Point, cell_size: CellSize) -> Line {
   Line { from: @position, to: point, cell_size }
 }
 
+// Whether the point's ray gets as far as the cell. One from out of range stops at the first hit.
+pub spec fn Sensor.sees(
+  self,
+  points: [Point],
+  cell_size: CellSize,
+  point: Point,
+  cell: Cell,
+) -> Bool {
+  ray = @ray(point, cell_size)
+  is_hidden = any wall: Cell {
+    @hits(points, cell_size, wall) and is_on_the_way(ray, wall, cell)
+  }
+
+  ray.crosses(cell) and (@is_in_range(point, cell_size) or not is_hidden)
+}
+
+spec fn is_on_the_way(ray: Line, earlier: Cell, cell: Cell) -> Bool {
+  ray.crosses(earlier) and ray.is_in_order(earlier, cell)
+}
+
 // What a scan of these points does to a cell. Neither their order nor any repeats can matter.
 pub spec fn Sensor.mark(self, points: [Point], cell_size: CellSize, cell: Cell) -> Mark {
   if @hits(points, cell_size, cell) { return :hit }
   if not @reaches(cell, cell_size) { return :untouched }
-  if any point in points { @ray(point, cell_size).crosses(cell) } { return :passed }
+  if any point in points { @sees(points, cell_size, point, cell) } { return :passed }
   :untouched
 }
 
@@ -94,37 +114,48 @@ pub fn Scan.new(sensor: Sensor, points: [Point], cell_size: CellSize) -> Scan {
 
   reach = Reach(sensor, cell_size)
   var blocks = Map<Cell, Marks>(), out_of_range: Size = 0
-  for done, point in points {
-    invariant every cell: Cell {
-      is_passed = any earlier in points[..done] {
-        passes(sensor.ray(earlier, cell_size), reach, cell)
-      }
 
-      mark_in(blocks, cell) == if is_passed { :passed } else { :untouched }
-    }
-
-    mark_ray(edit blocks, Line { from: sensor.position, to: point, cell_size }, reach)
-  }
-
-  // The hits go in last, so that they replace the marks of the rays that passed through.
-  spec passed = blocks
+  // All the hits go in first, so that where a ray stops can't depend on the order of the points.
   for done, point in points {
     invariant out_of_range
       == points[..done].count(earlier => not sensor.is_in_range(earlier, cell_size))
     invariant every cell: Cell {
       mark_in(blocks, cell)
-        == if sensor.hits(points[..done], cell_size, cell) { :hit } else { mark_in(passed, cell) }
+        == if sensor.hits(points[..done], cell_size, cell) { :hit } else { :untouched }
     }
 
-    cell = cell_of(point, cell_size)
-    if reach.has(cell) or sensor.is_near(point) {
-      mark_hit(edit blocks, cell)
+    if sensor.believes(point, cell_size, reach) {
+      mark_hit(edit blocks, cell_of(point, cell_size))
     } else {
       out_of_range += 1
     }
   }
 
+  for done, point in points {
+    invariant every cell: Cell {
+      is_passed = reach.covers(cell)
+        and any earlier in points[..done] { sensor.sees(points, cell_size, earlier, cell) }
+      mark_in(blocks, cell)
+        == if sensor.hits(points, cell_size, cell) {
+          :hit
+        } else if is_passed {
+          :passed
+        } else {
+          :untouched
+        }
+    }
+
+    ray = Line { from: sensor.position, to: point, cell_size }
+    stops_at_hit = not sensor.believes(point, cell_size, reach)
+    mark_ray(edit blocks, ray, reach, stops_at_hit)
+  }
+
   Scan { blocks, out_of_range }
+}
+
+// `is_in_range`, given the reach that was worked out for this sensor.
+fn Sensor.believes(self, point: Point, cell_size: CellSize, reach: Reach) -> Bool {
+  @is_near(point) or reach.has(cell_of(point, cell_size))
 }
 
 fn mark_hit(edit blocks: Map<Cell, Marks>, hit: Cell) {
@@ -136,63 +167,75 @@ fn mark_hit(edit blocks: Map<Cell, Marks>, hit: Cell) {
   blocks.get_or_insert_by(corner_of(hit), () => no_marks)[slot_of(hit)] = :hit
 }
 
-// Marks the cells that come before the ray's last one, as far as the sensor reaches.
-fn mark_ray(edit blocks: Map<Cell, Marks>, ray: Line, reach: Reach) {
+// Marks the cells that come before the ray's last one, as far as the sensor reaches. A cell that
+// was hit keeps its mark.
+fn mark_ray(edit blocks: Map<Cell, Marks>, ray: Line, reach: Reach, stops_at_hit: Bool) {
   proved require reach.center == cell_of(ray.from, ray.cell_size), has_only_corners(blocks)
 
   claim has_only_corners(blocks)
   claim every cell: Cell {
+    is_hidden = stops_at_hit and any wall: Cell {
+      mark_in(old blocks, wall) == :hit and is_on_the_way(ray, wall, cell)
+    }
+
     mark_in(blocks, cell)
-      == if passes(ray, reach, cell) { :passed } else { mark_in(old blocks, cell) }
+      == with_pass(mark_in(old blocks, cell), passes(ray, reach, cell) and not is_hidden)
   }
 
   var walk = Walk(ray)
 
-  // A walk only ever gets farther from the sensor, so a ray that ends in reach needs no more tests.
+  // A walk only ever gets farther from the sensor, so a ray that ends in reach never leaves it.
   ends_in_reach = reach.has(walk.last)
   while not walk.is_done() {
     invariant walk.line == ray and has_only_corners(blocks)
     invariant every cell: Cell {
-      mark_in(blocks, cell)
-        == if passes(ray, reach, cell) and not walk.has_ahead(cell) {
-          :passed
-        } else {
-          mark_in(old blocks, cell)
-        }
+      is_walked = ray.crosses(cell) and not walk.has_ahead(cell)
+      before = mark_in(old blocks, cell)
+      mark_in(blocks, cell) == with_pass(before, is_walked)
+        and (if is_walked {
+          passes(ray, reach, cell) and not (stops_at_hit and before == :hit)
+        })
     }
 
     decreases walk.steps_left()
 
     edit marks = blocks.get_or_insert_by(corner_of(walk.cell), () => no_marks)
-    if not mark_block(edit marks, edit walk, reach, ends_in_reach) { return }
+    if not mark_block(edit marks, edit walk, reach, ends_in_reach, stops_at_hit) { return }
   }
 }
 
-// Walks until the ray ends or leaves its block. Returns false if it goes out of reach first.
+// Walks until the ray ends or leaves its block. Returns false if it goes out of reach first, or
+// stops at a hit.
 inline fn mark_block(
   edit marks: Marks,
   edit walk: Walk,
   reach: Reach,
   ends_in_reach: Bool,
+  stops_at_hit: Bool,
 ) -> Bool {
   proved require reach.center == cell_of(walk.line.from, walk.line.cell_size)
   proved require ends_in_reach == reach.covers(walk.last)
 
   claim walk.line == old walk.line
-  claim is_marked_between(old walk, walk, old marks, marks, reach)
-  claim result or every cell: Cell { not (walk.has_ahead(cell) and reach.covers(cell)) }
+  claim is_marked_between(old walk, walk, old marks, marks, reach, stops_at_hit)
+  claim result
+    or (stops_at_hit
+      and corner_of(walk.cell) == corner_of(old walk.cell)
+      and marks[slot_of(walk.cell)] == :hit)
+    or every cell: Cell { not (walk.has_ahead(cell) and reach.covers(cell)) }
   claim if result and not (old walk).is_done() { walk.steps_left() < (old walk).steps_left() }
 
   corner = corner_of(walk.cell)
   while not walk.is_done() and corner_of(walk.cell) == corner {
-    invariant is_marked_between(old walk, walk, old marks, marks, reach)
+    invariant is_marked_between(old walk, walk, old marks, marks, reach, stops_at_hit)
     invariant walk.cell == old walk.cell or walk.steps_left() < (old walk).steps_left()
     decreases walk.steps_left()
 
     proof only_gets_farther(walk.line, walk.cell)
     if not ends_in_reach and not reach.has(walk.cell) { return false }
 
-    marks[slot_of(walk.cell)] = :passed
+    slot = slot_of(walk.cell)
+    if marks[slot] != :hit { marks[slot] = :passed } else if stops_at_hit { return false }
     walk.step()
   }
 

@@ -10,21 +10,28 @@ spec fn passes(ray: Line, reach: Reach, cell: Cell) -> Bool {
   ray.crosses(cell) and reach.covers(cell) and cell != cell_of(ray.to, ray.cell_size)
 }
 
-// Whether the marks that changed are those of the cells between two moments of a walk.
+spec fn with_pass(before: Mark, is_passed: Bool) -> Mark {
+  if is_passed and before != :hit { :passed } else { before }
+}
+
+// Whether the marks that changed are those of the cells between two moments of a walk, and none of
+// those cells should have stopped it.
 spec fn is_marked_between(
   start: Walk,
   end: Walk,
   before: Marks,
   after: Marks,
   reach: Reach,
+  stops_at_hit: Bool,
 ) -> Bool {
   every cell: Cell {
     is_walked = start.has_ahead(cell) and not end.has_ahead(cell)
     is_in_block = corner_of(cell) == corner_of(start.cell)
     (if end.has_ahead(cell) { start.has_ahead(cell) })
       and (if is_walked { is_in_block and passes(start.line, reach, cell) })
+      and (if is_walked and stops_at_hit { before[slot_of(cell)] != :hit })
       and (if is_in_block {
-        after[slot_of(cell)] == if is_walked { :passed } else { before[slot_of(cell)] }
+        after[slot_of(cell)] == with_pass(before[slot_of(cell)], is_walked)
       })
   }
 }
