@@ -226,7 +226,8 @@ inline fn mark_block(
   claim if result and not (old walk).is_done() { walk.steps_left() < (old walk).steps_left() }
 
   corner = corner_of(walk.cell)
-  while not walk.is_done() and corner_of(walk.cell) == corner {
+  while not walk.is_done() {
+    invariant corner_of(walk.cell) == corner
     invariant is_marked_between(old walk, walk, old marks, marks, reach, stops_at_hit)
     invariant walk.cell == old walk.cell or walk.steps_left() < (old walk).steps_left()
     decreases walk.steps_left()
@@ -237,6 +238,7 @@ inline fn mark_block(
     slot = slot_of(walk.cell)
     if marks[slot] != :hit { marks[slot] = :passed } else if stops_at_hit { return false }
     walk.step()
+    if corner_of(walk.cell) != corner { break }
   }
 
   true
