@@ -18,6 +18,11 @@ dist/tests
 cc -O2 -Wall -Wextra -Werror -I dist/c hosts/c/tests.c dist/c/liboctree.a -pthread -o dist/c_tests
 dist/c_tests
 
+compile include_order -DHOLDS_C_TYPES
+compile include_order -DHOLDS_C_TYPES -include octree.h -DSTET_HIDES_NOTHING
+compile include_order -include octree.h
+dist/include_order
+
 compile full_size
 dist/full_size
 
