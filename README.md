@@ -72,6 +72,10 @@ Several threads can query one map, but not during `add_scan`. A stack of 1 MB is
 and 128 KB isn't. Running out of stack or memory aborts the process. NOTES.md has the finer rules, and
 dist/c/octree.h is the plain C interface.
 
+The two headers can be included in either order. But octree.h hides its types if it comes first, and g++
+then warns about any class of yours that has a `Point` or `Settings` field. To avoid that, include
+occupancy_map.hpp first, or compile with `-DSTET_HIDES_NOTHING`.
+
 ## Speed and memory
 
 hosts/cpp/full_size.cpp maps a 100 x 40 x 8 m warehouse in 10 cm cells, from 50 scans of 131,072
@@ -139,7 +143,7 @@ cells in src/line_proofs.stet, and the one that cubes do merge in src/tree.stet.
 
 test/hosts.sh tests these on a release of the library:
 
-- The C++ wrapper, and queries from several threads.
+- The C++ wrapper, with its header before or after octree.h, and queries from several threads.
 - That a zeroed state is unknown and an unknown cell's evidence reads as 0, in C and C++, and that
   comparing the answer of `evidence_at` with a number doesn't compile in C++.
 - That every call runs on a thread with a stack of 1 MB, at the tree's full depth, and that the release's

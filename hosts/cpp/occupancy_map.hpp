@@ -14,6 +14,10 @@
 #endif
 #include "octree.h"
 
+// If octree.h was included first, it's too late for that. g++ doesn't warn about a class whose
+// visibility is stated.
+#pragma GCC visibility push(default)
+
 namespace octree {
 
 using Point = octree_Point;
@@ -129,3 +133,5 @@ class OccupancyMap {
 };
 
 }  // namespace octree
+
+#pragma GCC visibility pop
