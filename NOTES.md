@@ -1,24 +1,10 @@
 # Notes
 
 ## Open questions
-- **Should rays that graze a surface clear it?** A hit wins only within its scan, so later rays through
-  the empty part of a cell can clear it, as with a floor, a wall or a thin pole. In README.md's warehouse,
-  where nothing moves, about 1 in 1,000 of the cells that were hit end up free. A higher `max_evidence`
-  or `hit_weight` makes that take longer, and also keeps an obstacle longer after it has gone.
-- **Should one hit make a long-clear cell occupied?** The spec only says that a hit wins within
-  one scan. The default weights say yes, since a person who steps into an aisle shouldn't be
-  reported as clear. The cost is that one stray reading blocks a cell until the next ray through it.
-  Settings in which `hit_weight + min_evidence` is negative are accepted, and with them a cell can be
-  free just after a hit. They could be refused.
-- **Is unknown space an obstacle on a line?** The line stops there, and the answer says that the cell
-  is unknown and not occupied. There's no query that looks through unknown space.
-- **What are "the edges of unexplored space"?** Here, the free cells that share a face with an unknown
-  cell, since those are places that a robot can go to see more.
-- **Has a ray touched a cell if it meets only its edge or corner?** Here it has, for the cell that it goes
-  round by (see below), so that cell can become free with no part of the ray inside it. If it hadn't, a line
-  along that very ray would stop there as unknown.
-- **Should a scan that needs too much memory be refused?** Now it aborts the process. The spec gives no
-  budget, and a limit on the settings would also refuse small cells in a small room, which are cheap.
+- **Should a zeroed answer of `first_obstacle` mean unknown too?** It returns nothing for a clear line, so
+  a `std::optional<Obstacle>` or an `octree_ObstacleOrNone` that a caller never filled in reads as clear.
+  That's the one exception to rule 1, and README.md warns of it. Returning an `Obstacle` whose state is
+  `free` would end it, but every caller of `first_obstacle` would have to be edited.
 
 ## Rules that must always hold
 1. Space that no ray has touched is never reported as clear, nor mistaken for it by a plain comparison
@@ -39,7 +25,8 @@
 - A point on the face between two cells belongs to the higher one, and a box includes its own faces.
   Its two corners can be given in any order.
 - A line that meets an edge or a corner of a cell exactly goes round it through a cell that it touches
-  there, so it can't slip through a diagonal wall. The same goes for a scan's rays.
+  there, so it can't slip through a diagonal wall. The same goes for a scan's rays, so that cell can
+  become free with no part of the ray inside it.
 - A point in the sensor's own cell is a hit there, and a scan with no points changes nothing.
 - Any 32-bit position is valid, and space past those is unknown.
 - A cell's center is rounded down to a whole millimeter. If an outermost cell's center is past the last

@@ -76,6 +76,21 @@ The two headers can be included in either order. But octree.h hides its types if
 then warns about any class of yours that has a `Point` or `Settings` field. To avoid that, include
 occupancy_map.hpp first, or compile with `-DSTET_HIDES_NOTHING`.
 
+## Limits
+
+Besides a false reading, these can leave a cell free with something in it:
+
+- **Rays that graze a surface may clear it.** A hit wins only within its scan, so later rays through the
+  empty part of a cell can clear a floor, a wall or a thin pole. In the warehouse below, where nothing
+  moves, about 1 in 1,000 of the cells that were hit end up free. A higher `max_evidence` or `hit_weight`
+  makes that take longer, and also keeps an obstacle longer after it has gone.
+- **One hit blocks a cell by default, but not with all settings.** If `hit_weight + min_evidence` is
+  negative, a cell can be free just after a hit. Such settings are accepted, since they filter noise.
+- **A ray that meets an edge or a corner exactly** clears the cell that it goes round by.
+
+A line stops at unknown space, and no query looks through it. `first_obstacle` returns nothing for a clear
+line, so a `std::optional<Obstacle>` that you haven't filled in reads as clear. Start one from `Obstacle{}`.
+
 ## Speed and memory
 
 hosts/cpp/full_size.cpp maps a 100 x 40 x 8 m warehouse in 10 cm cells, from 50 scans of 131,072
@@ -130,8 +145,7 @@ cells in src/line_proofs.stet, and the one that cubes do merge in src/tree.stet.
 
 ## Where the proofs stop
 
-- They're about the evidence, and a free cell can still have something in it. Rays that graze a surface
-  can clear it, and so can a false reading from behind it. NOTES.md's open questions list these cases.
+- They're about the evidence, and a free cell can still have something in it, as Limits says above.
 - They don't limit a call's time or memory. A scan with a long range or small cells can still take very
   long, or run out of memory.
 - They end at the exported functions, and don't cover the generated C interface or the C++ wrapper.

@@ -113,8 +113,7 @@ fn moved(from: Point, offset: Near, times: Int) -> Point {
   point(from.x + times * offset.x, from.y + times * offset.y, from.z + times * offset.z)
 }
 
-// The next four show space that's free though an obstacle may be in it. Each is an open question in
-// NOTES.md, and its answer here changes if the owner decides otherwise.
+// The next four show space that's free though an obstacle may be in it. README.md gives each limit.
 
 test "a wild reading clears a wall that only earlier scans hit, and the space behind it" {
   var map = new_map()
