@@ -229,7 +229,6 @@ inline fn mark_block(
   while not walk.is_done() {
     invariant corner_of(walk.cell) == corner
     invariant is_marked_between(old walk, walk, old marks, marks, reach, stops_at_hit)
-    invariant walk.cell == old walk.cell or walk.steps_left() < (old walk).steps_left()
     decreases walk.steps_left()
 
     proof only_gets_farther(walk.line, walk.cell)
