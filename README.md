@@ -133,7 +133,7 @@ cells in src/line_proofs.stet, and the one that cubes do merge in src/tree.stet.
 - A line is clear exactly when all the cells that it crosses are free. Otherwise, the answer is the first
   that isn't. It crosses the cell of each of its points, even along a face, and none that it doesn't
   touch. It has the same cells in both directions.
-- At every position in a free box or on a clear line, `evidence_at` has a value, and it's negative.
+- At every position in a free box or on a clear line, the cell is known, and its evidence is negative.
 - The two lists have exactly the cells that the table above says, once each, in an order that depends
   only on where the cells are.
 - A point that stands for a cell, in a list or an obstacle, is that cell's center, as NOTES.md defines it.

@@ -23,14 +23,8 @@ pub spec fn Sensor.reaches(self, cell: Cell, cell_size: CellSize) -> Bool {
 
 // Whether a point counts as a hit, either by its own distance or by its cell's.
 pub spec fn Sensor.is_in_range(self, point: Point, cell_size: CellSize) -> Bool {
-  @is_near(point) or @reaches(cell_of(point, cell_size), cell_size)
-}
-
-// Whether the point's exact distance is at most the range.
-fn Sensor.is_near(self, point: Point) -> Bool {
-  (x, y, z) =
-    (i128(point.x) - @position.x, i128(point.y) - @position.y, i128(point.z) - @position.z)
-  x * x + y * y + z * z <= Int(@range) * @range
+  (x, y, z) = (point.x - @position.x, point.y - @position.y, point.z - @position.z)
+  x * x + y * y + z * z <= @range * @range or @reaches(cell_of(point, cell_size), cell_size)
 }
 
 pub spec fn Sensor.hits(self, points: [Point], cell_size: CellSize, cell: Cell) -> Bool {
@@ -153,9 +147,14 @@ pub fn Scan.new(sensor: Sensor, points: [Point], cell_size: CellSize) -> Scan {
   Scan { blocks, out_of_range }
 }
 
-// `is_in_range`, given the reach that was worked out for this sensor.
 fn Sensor.believes(self, point: Point, cell_size: CellSize, reach: Reach) -> Bool {
-  @is_near(point) or reach.has(cell_of(point, cell_size))
+  proved require every cell: Cell { reach.covers(cell) == @reaches(cell, cell_size) }
+
+  claim result == @is_in_range(point, cell_size)
+
+  from = @position
+  (x, y, z) = (i128(point.x) - from.x, i128(point.y) - from.y, i128(point.z) - from.z)
+  x * x + y * y + z * z <= Int(@range) * @range or reach.has(cell_of(point, cell_size))
 }
 
 fn mark_hit(edit blocks: Map<Cell, Marks>, hit: Cell) {
