@@ -1,14 +1,15 @@
 # Notes
 
 ## Open questions
-- **Should a zeroed answer of `first_obstacle` mean unknown too?** It returns nothing for a clear line, so
-  a `std::optional<Obstacle>` or an `octree_ObstacleOrNone` that a caller never filled in reads as clear.
-  That's the one exception to rule 1, and README.md warns of it. Returning an `Obstacle` whose state is
-  `free` would end it, but every caller of `first_obstacle` would have to be edited.
+- **Should `save_part` refuse a box that cuts through a vast merged cube?** The part has to be the map of
+  just the box's cells, and that map needs a block for every 8 x 8 cells of a face that runs through known
+  space. So such a part is itself vast, and making it can run out of memory. The ticket gives no limit, so
+  nothing is refused, and README.md warns of it.
 
 ## Rules that must always hold
 1. Space that no ray has touched is never reported as clear, nor mistaken for it by a plain comparison
-   or a zeroed value.
+   or a zeroed value. The one exception is that `first_obstacle` returns nothing for a clear line, so an
+   answer that a caller never filled in reads as clear.
 2. One scan updates a cell once, however many of its rays reach that cell.
 3. Within a scan, a hit outweighs any rays that pass through the same cell.
 4. Merging uniform cubes never changes the answer to a query.
@@ -19,6 +20,13 @@
 8. Every call ends.
 9. Every point no farther than the range from the sensor is a hit in its scan.
 10. An out-of-range ray clears nothing past a cell that its own scan hits, whatever the order of the points.
+11. A saved map loads back exactly, and no bytes can crash or hang loading, or give a map that breaks
+    another of these rules.
+12. Two maps with the same settings and the same evidence in each cell save to the same bytes, and loading
+    accepts only bytes that saving could give.
+13. A join never loses an obstacle, and a cell is free afterward only if one map had it free and neither
+    had it occupied.
+14. A saved part says nothing about any cell outside its box.
 
 ## Other rules
 - A cell is occupied if its evidence is 0 or more. A cell that a ray has touched never becomes unknown again.
@@ -28,7 +36,10 @@
   there, so it can't slip through a diagonal wall. The same goes for a scan's rays, so that cell can
   become free with no part of the ray inside it.
 - A point in the sensor's own cell is a hit there, and a scan with no points changes nothing.
-- Any 32-bit position is valid, and space past those is unknown.
+- Any 32-bit position is valid, and space past those is unknown. Bytes that give evidence to a cell with no
+  valid position are refused as damaged.
 - A cell's center is rounded down to a whole millimeter. If an outermost cell's center is past the last
   valid position, the nearest one stands for that cell.
 - Lists come block by block in Morton order, and within a block by z, then y, then x.
+- Bytes that don't begin with the whole signature are not a saved map. The checksum is tested before the
+  version, so a version that was changed by accident is damage, and any other but 1 is unknown.
