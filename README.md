@@ -36,6 +36,7 @@ int main() {
 | Call | What it does |
 |-|-|
 | `OccupancyMap(settings)` | Makes an empty map, or throws `std::invalid_argument`. Start from `default_settings()`, and change the cell size, the range, or the evidence's weights and bounds |
+| `settings()` | The map's six settings |
 | `add_scan(sensor, points)` | Adds evidence for an obstacle at each point, and for empty space on the way there. Returns how many points were out of range |
 | `box_state(corner, opposite)` | `occupied` if any cell of the box is, or else `unknown` if any is, or else `free` |
 | `first_obstacle(from, to)` | The first cell on the line that's occupied or unknown, or nothing if the line is clear |

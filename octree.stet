@@ -98,6 +98,20 @@ export fn OccupancyMap.new(settings: Settings) -> OccupancyMap fails BadSetting 
   OccupancyMap { cell_size, range: settings.range, weights, tree: Tree() }
 }
 
+// Returns the settings that the map was made with.
+export fn OccupancyMap.settings(self) -> Settings {
+  claim @has_settings(result)
+
+  Settings {
+    cell_size: i32(@cell_size),
+    range: @range,
+    hit_weight: @weights.hit,
+    pass_weight: @weights.pass,
+    min_evidence: @weights.lowest,
+    max_evidence: @weights.highest,
+  }
+}
+
 // Adds one scan, which has a ray from the sensor to each point. Returns how many of the points were
 // out of range, both by their exact distance and between the centers of cells. Their rays mark no
 // obstacle, and clear space as far as the range or the first cell that this scan hits.

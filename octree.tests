@@ -18,6 +18,20 @@ test "each setting that's out of range is named" {
   expect OccupancyMap(Settings { ..good, max_evidence: each(0, 128) }) fails :max_evidence
 }
 
+const fine = Settings {
+  cell_size: 50,
+  range: 1000,
+  hit_weight: 5,
+  pass_weight: 2,
+  min_evidence: -4,
+  max_evidence: 7,
+}
+
+test "a map reports its settings" {
+  settings = each(default_settings(), fine)
+  expect OccupancyMap(settings).settings() == settings
+}
+
 test "a scan updates a cell once, and a hit outweighs a hundred passing rays" {
   var map = new_map()
   expect map.add_scan(at(0), List.filled(50, at(3)) + [at(2)] + List.filled(50, at(3))) == 0

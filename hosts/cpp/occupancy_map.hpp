@@ -68,6 +68,8 @@ class OccupancyMap {
     map_.reset(handle.release());
   }
 
+  Settings settings() const { return octree_OccupancyMap_settings(map_.get()); }
+
   // Returns how many of the points were out of range.
   std::size_t add_scan(Point sensor, const Point *points, std::size_t count) {
     return static_cast<std::size_t>(

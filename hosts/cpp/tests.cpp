@@ -44,6 +44,13 @@ static void bad_settings_throw() {
   CHECK(refusal(&Settings::max_evidence) == "max_evidence must be from 1 to 127");
 }
 
+static void a_map_reports_its_settings() {
+  const auto settings = OccupancyMap({50, 1000, 5, 2, -4, 7}).settings();
+  CHECK(settings.cell_size == 50 && settings.range == 1000);
+  CHECK(settings.hit_weight == 5 && settings.pass_weight == 2);
+  CHECK(settings.min_evidence == -4 && settings.max_evidence == 7);
+}
+
 static void a_hit_outweighs_passing_rays() {
   OccupancyMap map;
   CHECK(map.add_scan({0, 0, 0}, {}) == 0);
@@ -229,6 +236,7 @@ static void every_call_fits_the_promised_stack() {
 
 int main() {
   bad_settings_throw();
+  a_map_reports_its_settings();
   a_hit_outweighs_passing_rays();
   a_false_reading_stops_at_a_wall();
   the_heaviest_weights_stop_at_their_bounds();
