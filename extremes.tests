@@ -88,6 +88,7 @@ fn Trial.compare_everything(self) {
   }
 
   @compare_queries(point(least, least, least), point(most, most, most))
+  expect @map.save() == @grid.save()
 }
 
 fn Trial.run(edit self) {

@@ -10,6 +10,7 @@ must terminate
 part laws
 
 import ./src/clearance
+import ./src/envelope
 import ./src/evidence { Evidence, State, Weights }
 import ./src/grid { Cell, CellBox, CellSize, Point, cell_of, center_of, is_center, spans }
 import ./src/line { Line, no_point_is_missed }
@@ -17,6 +18,7 @@ import ./src/order
 import ./src/scan { Scan, Sensor }
 import ./src/survey
 import ./src/tree { Tree }
+import ./src/tree_bytes
 
 pub data Settings {
   // The edge of the smallest cube, from 1 to 1,000,000.
@@ -239,6 +241,23 @@ export fn OccupancyMap.occupied_cells(self, corner: Point, opposite: Point) -> L
   claim @are_ordered_centers(result)
 
   @centers(survey.occupied(@tree, @box(corner, opposite)))
+}
+
+// Returns the settings and every cell's evidence as bytes, in the form that FORMAT.md gives.
+export fn OccupancyMap.save(self) -> List<u8> {
+  var contents = List<u8>()
+  put_settings(edit contents, @settings())
+  tree_bytes.put_tree(edit contents, @tree)
+  envelope.seal(contents)
+}
+
+fn put_settings(edit out: List<u8>, settings: Settings) {
+  out.put_le32(u32.wrap(settings.cell_size))
+  out.put_le32(u32.wrap(settings.range))
+  out.put_le32(u32.wrap(settings.hit_weight))
+  out.put_le32(u32.wrap(settings.pass_weight))
+  out.put_le32(u32.wrap(settings.min_evidence))
+  out.put_le32(u32.wrap(settings.max_evidence))
 }
 
 // Whether each point is a cell's center, none is repeated, and they're in the one fixed order.

@@ -348,6 +348,11 @@ test "the occupied cells are the model's" (history: History, a: Near, b: Near) {
   expect map.occupied_cells(a.point(), b.point()) == grid.occupied_cells(a.point(), b.point())
 }
 
+test "the saved bytes are the model's" (history: History) {
+  (map, grid) = history.play()
+  expect map.save() == grid.save()
+}
+
 test "merging changes no list, or its order" {
   merged = cleared_room()
 

@@ -8,7 +8,7 @@ pub type Block { bytes: [i8; block_volume] }
 
 const no_evidence: i8 = -128
 
-fn pack(evidence: Evidence?) -> i8 { evidence else no_evidence }
+pub fn pack(evidence: Evidence?) -> i8 { evidence else no_evidence }
 
 fn unpack(byte: i8) -> Evidence? {
   if byte == no_evidence { none } else { byte }

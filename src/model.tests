@@ -1,5 +1,7 @@
 // A slow, plain version of the library, for tests to compare it with. It calls none of its code.
 
+import crc
+
 import ./evidence { State }
 import ./grid { Cell, Point }
 
@@ -235,4 +237,61 @@ fn block_rank(at: Cell) -> i128 {
   }
 
   rank
+}
+
+// The grid's bytes, written from FORMAT.md.
+pub fn Grid.save(self) -> List<u8> {
+  root = @cube_bytes(@evidence.keys(), cell(-1 << 31, -1 << 31, -1 << 31), 1 << 32)
+  saved_form([@size, @range, @hit, @pass, @lowest, @highest], root)
+}
+
+// Puts a header and a checksum around any root cube, right or wrong.
+pub fn saved_form(settings: [Int], root: [u8], version: Int = 1) -> List<u8> {
+  var out = copy "OCCSPACE".bytes
+  out.put_le32(u32(version))
+  for setting in settings { out.put_le32(u32.wrap(setting)) }
+  out.extend(root)
+  with_checksum(out)
+}
+
+pub fn with_checksum(bytes: [u8]) -> List<u8> { concat([bytes, crc.crc32(0, bytes).le_bytes()]) }
+
+fn Grid.byte(self, of: Cell) -> u8 { u8.wrap(@evidence.get(of) else -128) }
+
+// `known` has the known cells of the cube.
+fn Grid.cube_bytes(self, known: [Cell], low: Cell, edge: Int) -> List<u8> {
+  is_full = known.size == square(edge) * edge
+  if known.is_empty() or (is_full and known.all(inside => @byte(inside) == @byte(low))) {
+    return [0, @byte(low)]
+  }
+
+  if edge == 8 { return [u8(2)] + @runs(low) }
+
+  half = edge / 2
+  var halves = List.filled(8, List<Cell>()), out: List<u8> = [1]
+  for at in known {
+    number = (at.x - low.x) / half + (at.y - low.y) / half * 2 + (at.z - low.z) / half * 4
+    halves[number].push(at)
+  }
+
+  for i, cells in halves {
+    corner = cell(low.x + i % 2 * half, low.y + i / 2 % 2 * half, low.z + i / 4 * half)
+    out.append(@cube_bytes(cells, corner, half))
+  }
+
+  out
+}
+
+fn Grid.runs(self, low: Cell) -> List<u8> {
+  var out = List<u8>()
+  for place in 0..512 {
+    byte = @byte(cell(low.x + place % 8, low.y + place / 8 % 8, low.z + place / 64))
+    if out.last() == byte and out[out.size - 2] < 255 {
+      out[out.size - 2] += 1
+    } else {
+      out.extend([0, byte])
+    }
+  }
+
+  out
 }

@@ -26,6 +26,13 @@ static long peak_megabytes() {
   return usage.ru_maxrss / 1024;
 }
 
+static void save_and_load(const octree::OccupancyMap &map) {
+  std::vector<std::uint8_t> saved;
+  const double saving = milliseconds([&] { saved = map.save(); });
+  std::printf("%.0f ms to save it, in %zu bytes\n", saving, saved.size());
+  CHECK(saved.size() <= 10'000'000);
+}
+
 static void map_a_warehouse() {
   const auto building = warehouse::build(100'000, 40'000, 8'000);
   auto settings = octree::default_settings();
@@ -77,6 +84,8 @@ static void map_a_warehouse() {
   CHECK(map.box_state(everywhere_low, everywhere_high) == State::occupied);
 
   std::printf("%ld MB of memory at most, so far\n", peak_megabytes());
+
+  save_and_load(map);
 
   std::vector<Point> frontier;
   const double listing =

@@ -6,6 +6,7 @@
 #include <memory>
 #include <optional>
 #include <stdexcept>
+#include <type_traits>
 #include <vector>
 
 // Otherwise the C types are hidden, and g++ warns about each class that has one as a field.
@@ -97,19 +98,25 @@ class OccupancyMap {
   }
 
   std::vector<Point> frontier(Point corner, Point opposite) const {
-    return into_vector(octree_OccupancyMap_frontier(map_.get(), &corner, &opposite));
+    return into_vector(octree_OccupancyMap_frontier(map_.get(), &corner, &opposite),
+                       octree_drop_PointList);
   }
 
   std::vector<Point> occupied_cells(Point corner, Point opposite) const {
-    return into_vector(octree_OccupancyMap_occupied_cells(map_.get(), &corner, &opposite));
+    return into_vector(octree_OccupancyMap_occupied_cells(map_.get(), &corner, &opposite),
+                       octree_drop_PointList);
+  }
+
+  std::vector<std::uint8_t> save() const {
+    return into_vector(octree_OccupancyMap_save(map_.get()), octree_drop_U8List);
   }
 
  private:
-  static std::vector<Point> into_vector(octree_PointList list) {
+  template <class List, class Item = std::remove_pointer_t<decltype(List::data)>>
+  static std::vector<Item> into_vector(List list, void (*drop)(List *)) {
     // The list is freed even if the copy throws.
-    const auto drop = [](octree_PointList *owned) { octree_drop_PointList(owned); };
-    const std::unique_ptr<octree_PointList, decltype(drop)> owner(&list, drop);
-    return std::vector<Point>(list.data, list.data + list.size);
+    const std::unique_ptr<List, decltype(drop)> owner(&list, drop);
+    return std::vector<Item>(list.data, list.data + list.size);
   }
 
   static const char *describe(octree_BadSetting setting) {

@@ -169,15 +169,17 @@ static void the_frontier_is_free_space_beside_unknown() {
 static void several_threads_can_read_one_map() {
   OccupancyMap map;
   map.add_scan({0, 0, 0}, {{900, 0, 0}});
+  const auto saved = map.save();
 
   std::vector<std::thread> readers;
   for (int i = 0; i < 4; i++) {
-    readers.emplace_back([&map] {
+    readers.emplace_back([&map, &saved] {
       for (int round = 0; round < 1'000; round++) {
         const auto cells = map.occupied_cells({-999, -999, -999}, {999, 999, 999});
         CHECK(cells.size() == 1 && same(cells[0], {950, 50, 50}));
         CHECK(map.frontier({-999, -999, -999}, {999, 999, 999}).size() == 9);
         CHECK(map.box_state({0, 0, 0}, {899, 99, 99}) == State::free);
+        CHECK(map.save() == saved);
       }
     });
   }
