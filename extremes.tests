@@ -93,12 +93,13 @@ fn Trial.compare_everything(self) {
 
 fn Trial.run(edit self) {
   @clear_room()
-  for _ in 0..6 {
+  for round in 0..6 {
     sensor = @near_point()
     points = List.filled_by(@rng.between(1, 6), _ => @any_point())
 
     // Repeats take heavy weights to their bounds.
     for _ in 0..@rng.between(1, 3) { @scan(sensor, points) }
+    if round == 3 { @map = OccupancyMap.load(@map.save()) }
     @compare_queries(sensor, points[0])
     for _ in 0..2 {
       (a, b) = (@near_point(), @any_point())

@@ -7,12 +7,16 @@ must not panic
 // A call that hung would stop the robot that's waiting for it.
 must terminate
 
-part laws
+part contents, laws
+
+import cursor { Cursor }
 
 import ./src/clearance
-import ./src/envelope
+import ./src/envelope { LoadError }
 import ./src/evidence { Evidence, State, Weights }
-import ./src/grid { Cell, CellBox, CellSize, Point, cell_of, center_of, is_center, spans }
+import ./src/grid {
+  Cell, CellBox, CellSize, Point, all_positions, cell_of, center_of, is_center, spans,
+}
 import ./src/line { Line, no_point_is_missed }
 import ./src/order
 import ./src/scan { Scan, Sensor }
@@ -59,6 +63,8 @@ pub type BadSetting = cell_size | range | hit_weight | pass_weight | min_evidenc
 pub type OccupancyMap { cell_size: CellSize, range: i32, weights: Weights, tree: Tree }
   // Evidence stays within its bounds.
   claim every cell: Cell { @weights.allows(@tree.holds(cell)) }
+  // Space past the last position is unknown.
+  claim every cell: Cell { @tree.holds(cell) is none or cell.has_position(@cell_size) }
 
 spec fn OccupancyMap.has_settings(self, settings: Settings) -> Bool {
   @cell_size == settings.cell_size
@@ -244,20 +250,16 @@ export fn OccupancyMap.occupied_cells(self, corner: Point, opposite: Point) -> L
 }
 
 // Returns the settings and every cell's evidence as bytes, in the form that FORMAT.md gives.
-export fn OccupancyMap.save(self) -> List<u8> {
-  var contents = List<u8>()
-  put_settings(edit contents, @settings())
-  tree_bytes.put_tree(edit contents, @tree)
-  envelope.seal(contents)
-}
+export fn OccupancyMap.save(self) -> List<u8> { envelope.seal(contents_of(@settings(), @tree)) }
 
-fn put_settings(edit out: List<u8>, settings: Settings) {
-  out.put_le32(u32.wrap(settings.cell_size))
-  out.put_le32(u32.wrap(settings.range))
-  out.put_le32(u32.wrap(settings.hit_weight))
-  out.put_le32(u32.wrap(settings.pass_weight))
-  out.put_le32(u32.wrap(settings.min_evidence))
-  out.put_le32(u32.wrap(settings.max_evidence))
+// Makes the map that was saved as these bytes. Any bytes that `save` couldn't give are refused.
+export fn OccupancyMap.load(bytes: [u8]) -> OccupancyMap fails LoadError {
+  contents = envelope.open(bytes)
+  map = read_map(contents) catch _ { fail :damaged }
+
+  // This refuses bytes that are left over, and every other way to write the same map.
+  if map.save() != bytes { fail :damaged }
+  map
 }
 
 // Whether each point is a cell's center, none is repeated, and they're in the one fixed order.

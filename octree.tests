@@ -353,6 +353,12 @@ test "the saved bytes are the model's" (history: History) {
   expect map.save() == grid.save()
 }
 
+test "a loaded map is the saved one" (history: History) {
+  (map, _) = history.play()
+  loaded = OccupancyMap.load(map.save())
+  expect loaded.settings() == map.settings() and loaded.tree.root == map.tree.root
+}
+
 test "merging changes no list, or its order" {
   merged = cleared_room()
 

@@ -4,7 +4,10 @@ import codec
 
 import ./octree { OccupancyMap, Settings, default_settings }
 import ./src/grid { Point }
-import ./src/model { point }
+import ./src/model { point, saved_form, with_checksum }
+
+pub const least = Point { x: -2_147_483_648, y: -2_147_483_648, z: -2_147_483_648 }
+pub const most = Point { x: 2_147_483_647, y: 2_147_483_647, z: 2_147_483_647 }
 
 // A point on the line that these tests' scans follow.
 pub fn at(x: Int) -> Point { point(x, 50, 50) }
@@ -30,4 +33,183 @@ test "FORMAT.md's examples are right" {
 test "maps with the same evidence have the same bytes, however they were made" {
   expect scanned(2050, 3).save() == scanned(2050, 5).save()
   expect scanned(2050, 3).save() != scanned(2050, 2).save()
+}
+
+pub fn evidence(map: OccupancyMap, xs: [Int]) -> List<Int?> {
+  xs.map(x => map.evidence_at(at(x)).map(total => Int(total)))
+}
+
+test "a loaded map has the saved one's evidence, and goes on by itself" {
+  a = map_a()
+  var loaded = OccupancyMap.load(a.save())
+  expect evidence(loaded, [1950, 2050, 2150]) == [-1, 3, none]
+  expect loaded.save() == a.save()
+
+  _ = loaded.add_scan(at(50), [at(2050)])
+  expect evidence(loaded, [1950, 2050]) == [-2, 6] and evidence(a, [1950, 2050]) == [-1, 3]
+}
+
+test "a new map loads as all unknown" {
+  loaded = OccupancyMap.load(new_map().save())
+  expect loaded.box_state(least, most) == :unknown and loaded.frontier(least, most) == []
+}
+
+test "a loaded map brings its own settings" {
+  settings = Settings {
+    cell_size: 50,
+    range: 1000,
+    hit_weight: 5,
+    pass_weight: 2,
+    min_evidence: -4,
+    max_evidence: 7,
+  }
+
+  (sensor, wall) = (point(25, 25, 25), point(525, 25, 25))
+  var map = OccupancyMap(settings)
+  _ = map.add_scan(sensor, [wall])
+
+  var loaded = OccupancyMap.load(map.save())
+  expect loaded.settings() == settings
+  expect loaded.add_scan(sensor, [wall, point(25, 2025, 25)]) == 1
+  places = [wall, point(475, 25, 25), point(25, 1025, 25), point(25, 1075, 25)]
+  expect places.map(place => loaded.evidence_at(place)) == [7, -4, -2, none]
+}
+
+test "a map with cells at both ends of the range is small" {
+  sensors = [Point { ..most, x: most.x - 500 }, Point { ..least, x: least.x + 500 }]
+  var map = new_map()
+  _ = map.add_scan(sensors[0], [most])
+  _ = map.add_scan(sensors[1], [least])
+  expect map.save().size < 10_000
+
+  loaded = OccupancyMap.load(map.save())
+  places = [most, least, sensors[0], sensors[1], point(0, 0, 0)]
+  expect places.map(place => loaded.evidence_at(place)) == [3, 3, -1, -1, none]
+}
+
+test "other bytes are not a saved map" {
+  expect OccupancyMap.load(each("", "this is not a map of any warehouse")) fails :not_a_map
+}
+
+test "bytes that are cut short or added to are refused" {
+  saved = map_a().save()
+  expect OccupancyMap.load(saved + [0]) fails :damaged
+  for size in 0..8 { expect OccupancyMap.load(saved[..size]) fails :not_a_map }
+  for size in 8..saved.size { expect OccupancyMap.load(saved[..size]) fails :damaged }
+
+  // A checksum to match doesn't help.
+  for size in 8..saved.size - 4 {
+    expect OccupancyMap.load(with_checksum(saved[..size])) fails :damaged
+  }
+
+  expect OccupancyMap.load(with_checksum(saved)) fails :damaged
+}
+
+test "every change of one byte is refused" {
+  var bytes = map_a().save()
+  for place in 0..bytes.size {
+    for flip in 1..256 {
+      bytes[place] ^= u8(flip)
+      if place < 8 {
+        expect OccupancyMap.load(bytes) fails :not_a_map
+      } else {
+        expect OccupancyMap.load(bytes) fails :damaged
+      }
+
+      bytes[place] ^= u8(flip)
+    }
+  }
+}
+
+const defaults = [100, 30_000, 3, 1, -3, 6]
+const unknown: [u8] = [0, 0x80]
+
+test "another version is unknown, whatever follows it" {
+  saved = map_a().save()
+  version = each(0, 2, 256, 0xffff_ffff)
+  expect OccupancyMap.load(
+    saved_form(defaults, saved[36..saved.size - 4], version)
+  ) fails :unknown_version
+  expect OccupancyMap.load(saved_form([], [], version)) fails :unknown_version
+}
+
+test "a hand-made bad setting is refused" {
+  (place, bad) = each((0, 0), (0, 1_000_001), (1, -1), (2, 259), (3, 0), (4, -128), (4, 0), (5, 0))
+  var settings = copy defaults
+  settings[place] = bad
+  expect OccupancyMap.load(saved_form(settings, unknown)) fails :damaged
+}
+
+// A root that's unknown except for the cube that begins at the origin, `depth` splits down.
+fn root_with(cube: [u8], depth: Int) -> List<u8> {
+  others = List.filled(7, copy unknown).join([])
+  concat([
+    [1],
+    others,
+    List.filled(depth - 1, u8(1)),
+    cube,
+    List.filled(depth - 1, others).join([]),
+  ])
+}
+
+pub fn load_cube(cube: [u8], depth: Int, cell_size: Int = 100) -> OccupancyMap {
+  OccupancyMap.load(saved_form([cell_size] + defaults[1..], root_with(cube, depth)))
+}
+
+test "hand-made cubes that saving could give are accepted" {
+  expect evidence(load_cube([0, 6], 29), [-1, 0, 799, 800]) == [none, 6, 6, none]
+  expect evidence(load_cube([0, 0xfd], 28), [1599, 1600]) == [-3, none]
+  expect evidence(load_cube([2, 0, 6, 255, 0xfd, 254, 0xfd], 29), [0, 100]) == [6, -3]
+}
+
+test "hand-made cubes that saving could never give are refused" {
+  cubes: List<(List<u8>, Int)> = [
+    ([0, 7], 29),  // Evidence that's out of bounds.
+    ([0, 0xfc], 29),
+    ([2, 255, 1, 254, 1, 0, 7], 29),
+    ([2, 0, 0xfc, 255, 1, 254, 1], 29),
+    ([3, 1], 29),                                               // No such kind.
+    ([2, 255, 1, 255, 2], 28),                                  // A block that's too large.
+    ([1, 0, 1, 0, 2, 0, 1, 0, 1, 0, 1, 0, 1, 0, 1, 0, 1], 29),  // A split that's too small.
+    ([1, 0, 1, 0, 1, 0, 1, 0, 1, 0, 1, 0, 1, 0, 1, 0, 1], 28),  // Cubes that could be merged.
+    ([2, 255, 1, 255, 1], 29),
+    ([0, 0x80], 29),
+    ([2, 0, 1, 0, 1, 255, 2, 253, 2], 29),  // Runs that could be longer.
+    ([2, 0, 1, 254, 2, 255, 2], 29),
+    ([2, 0, 1, 255, 2, 255, 2], 29),  // Runs that add up to 513 or 511.
+    ([2, 0, 1, 255, 2, 253, 2], 29),
+  ]
+  (cube, depth) = cubes[each(0..cubes.size)]
+  expect load_cube(cube, depth) fails :damaged
+}
+
+test "splits without end are refused" {
+  expect OccupancyMap.load(saved_form(defaults, List.filled(100_000, u8(1)))) fails :damaged
+}
+
+test "a hand-made cell that has no position is refused" {
+  // With cells of 2 mm, the last position is in the last cell of this cube.
+  expect load_cube([0, 0xff], 2, cell_size: 2).box_state(point(0, 0, 0), most) == :free
+  expect load_cube([0, 0xff], 2, cell_size: 3) fails :damaged
+  expect load_cube([0, 0xff], 1, cell_size: 2) fails :damaged
+
+  // In a block too: with cells of a kilometer, the last one is 2147, and its block ends at 2151.
+  var grid = model.Grid { size: 1_000_000, range: 1, hit: 3, pass: 1, lowest: -3, highest: 6 }
+  grid.evidence[model.cell(0, 2147, 0)] = -1
+  expect OccupancyMap.load(grid.save()).evidence_at(point(0, most.y, 0)) == -1
+  grid.evidence[model.cell(0, 2148, 0)] = -1
+  expect OccupancyMap.load(grid.save()) fails :damaged
+}
+
+// The map in which every cell of a millimeter has this evidence.
+pub fn whole_world(total: Int) -> OccupancyMap {
+  OccupancyMap.load(saved_form([1] + defaults[1..], [0, u8.wrap(total)]))
+}
+
+test "a few bytes can describe all of space" {
+  var map = whole_world(-1)
+  expect map.save().size == 42 and map.box_state(least, most) == :free
+
+  _ = map.add_scan(at(0), [at(1)])
+  expect evidence(OccupancyMap.load(map.save()), [-1, 0, 1, 2]) == [-1, -2, 2, -1]
 }

@@ -10,7 +10,7 @@ const no_evidence: i8 = -128
 
 pub fn pack(evidence: Evidence?) -> i8 { evidence else no_evidence }
 
-fn unpack(byte: i8) -> Evidence? {
+pub fn unpack(byte: i8) -> Evidence? {
   if byte == no_evidence { none } else { byte }
 }
 
@@ -21,6 +21,17 @@ pub fn Block.filled(evidence: Evidence?) -> Block {
 }
 
 pub fn Block.at(self, slot: Slot) -> Evidence? { unpack(@bytes[slot]) }
+
+// Gives this evidence to the slots in `start..end`.
+pub fn Block.fill(edit self, start: Int, end: Int, evidence: Evidence?) {
+  proved require 0 <= start <= end <= block_volume
+
+  claim every slot: Slot {
+    @at(slot) == if start <= slot < end { evidence } else { (old self).at(slot) }
+  }
+
+  @bytes[start..end].fill(pack(evidence))
+}
 
 pub simd fn Block.add(edit self, marks: Marks, weights: Weights) {
   claim every slot: Slot {

@@ -4,6 +4,10 @@ import crc
 
 const signature: [u8] = "OCCSPACE"
 const version: u32 = 1
+const header_size = 12
+
+// Why some bytes were refused.
+pub type LoadError = not_a_map | unknown_version | damaged
 
 pub fn seal(contents: [u8]) -> List<u8> {
   var out = copy signature
@@ -11,4 +15,15 @@ pub fn seal(contents: [u8]) -> List<u8> {
   out.extend(contents)
   out.put_le32(crc.crc32(0, out))
   out
+}
+
+// Returns the contents. The checksum is tested first, so that a damaged version isn't taken for a
+// later one.
+pub fn open(bytes: [u8]) -> [u8] fails LoadError {
+  if not bytes.starts_with(signature) { fail :not_a_map }
+
+  end = bytes.size - 4
+  if end < header_size or bytes.le32(end) != crc.crc32(0, bytes[..end]) { fail :damaged }
+  if bytes.le32(signature.size) != version { fail :unknown_version }
+  bytes[header_size..end]
 }

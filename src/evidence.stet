@@ -38,7 +38,7 @@ pub spec fn severity(state: State) -> Int {
   }
 }
 
-pub spec fn Weights.allows(self, evidence: Evidence?) -> Bool {
+pub fn Weights.allows(self, evidence: Evidence?) -> Bool {
   if evidence is some(total) { @lowest <= total <= @highest } else { true }
 }
 

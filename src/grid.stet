@@ -102,8 +102,19 @@ fn middle_of(index: Index, cell_size: CellSize) -> i32 {
 // The cells from `low` to `high`, including both.
 pub data CellBox { low: Cell, high: Cell } where low.x <= high.x, low.y <= high.y, low.z <= high.z
 
-pub spec fn CellBox.has(self, cell: Cell) -> Bool {
+pub fn CellBox.has(self, cell: Cell) -> Bool {
   @low.x <= cell.x <= @high.x and @low.y <= cell.y <= @high.y and @low.z <= cell.z <= @high.z
+}
+
+// Whether this box has all of the other's cells.
+pub fn CellBox.covers(self, other: CellBox) -> Bool { @has(other.low) and @has(other.high) }
+
+// The cells that have a position.
+pub fn all_positions(cell_size: CellSize) -> CellBox {
+  claim every cell: Cell { result.has(cell) == cell.has_position(cell_size) }
+
+  (least, most) = (index_of(i32.min_value(), cell_size), index_of(i32.max_value(), cell_size))
+  CellBox { low: Cell { x: least, y: least, z: least }, high: Cell { x: most, y: most, z: most } }
 }
 
 // The box that has these cells at any two of its opposite corners.

@@ -1,6 +1,6 @@
 // The cubes of the grid that the tree's nodes stand for.
 
-import ./grid { Cell, CellBox, block_size, corner_of, max_index, min_index }
+import ./grid { Cell, CellBox, Slot, block_size, corner_of, max_index, min_index, slot_of }
 
 // One of a cube's eight halves. Bits 0, 1 and 2 say whether it's the upper half in x, y and z.
 pub type Octant = Int where 0 <= it < 8
@@ -53,4 +53,18 @@ pub fn Region.child(self, octant: Octant) -> Region {
 pub fn Region.octant_of(self, cell: Cell) -> Octant {
   half = @size / 2
   Int(cell.x >= @low.x + half) + 2 * Int(cell.y >= @low.y + half) + 4 * Int(cell.z >= @low.z + half)
+}
+
+// The cell that has this slot in the cube's lowest block.
+pub fn Region.cell_at(self, slot: Slot) -> Cell {
+  claim @has(result) and slot_of(result) == slot
+  claim every cell: Cell {
+    if @size == block_size and @has(cell) and slot_of(cell) == slot { cell == result }
+  }
+
+  Cell {
+    x: @low.x + slot % block_size,
+    y: @low.y + slot / block_size % block_size,
+    z: @low.z + slot / (block_size * block_size),
+  }
 }

@@ -3,7 +3,7 @@
 
 import ./block { Block }
 import ./evidence { Evidence, State, Weights, state_of }
-import ./grid { Cell, Slot, block_size, corner_of, slot_of }
+import ./grid { Cell, CellBox, Slot, block_size, block_volume, corner_of, slot_of }
 import ./region { Region, world }
 import ./scan { Marks, Scan }
 
@@ -19,7 +19,7 @@ pub spec fn Node.fits(self, size: Int) -> Bool {
 }
 
 // Whether there's nothing left to merge, in this node or below it.
-spec fn Node.is_merged(self) -> Bool {
+pub spec fn Node.is_merged(self) -> Bool {
   match self {
     :uniform(_) => true
     :block(block) => any slot: Slot { block.at(slot) != block.at(0) }
@@ -34,7 +34,7 @@ spec fn are_alike(nodes: [Node]) -> Bool {
   }
 }
 
-spec fn Node.has_merged_children(self) -> Bool {
+pub spec fn Node.has_merged_children(self) -> Bool {
   :split(children) = self else return true
   every child in children { child.is_merged() }
 }
@@ -85,6 +85,12 @@ pub fn Tree.new() -> Tree {
   Tree { root: :uniform(none) }
 }
 
+pub fn Tree.of(take root: Node) -> Tree {
+  proved require root.fits(world.size) and root.is_merged()
+
+  Tree { root }
+}
+
 pub fn Tree.evidence_at(self, cell: Cell) -> Evidence? {
   claim result == @holds(cell)
 
@@ -123,6 +129,47 @@ pub fn Tree.add(edit self, scan: Scan, weights: Weights) {
     }
 
     @root.add(world, corner, marks, weights)
+  }
+}
+
+// Whether every known cell is in the box, and has evidence that the weights allow.
+pub fn Tree.is_within(self, box: CellBox, weights: Weights) -> Bool {
+  claim result == every cell: Cell { may_hold(cell, @holds(cell), box, weights) }
+
+  @root.is_within(world, box, weights)
+}
+
+pub spec fn may_hold(cell: Cell, evidence: Evidence?, box: CellBox, weights: Weights) -> Bool {
+  evidence is none or (box.has(cell) and weights.allows(evidence))
+}
+
+fn Node.is_within(self, region: Region, box: CellBox, weights: Weights) -> Bool {
+  proved require @fits(region.size)
+
+  claim result == every cell: Cell {
+    if region.has(cell) { may_hold(cell, @holds(region, cell), box, weights) }
+  }
+
+  decreases region.levels()
+
+  match self {
+    :uniform(evidence) =>
+      evidence is none or (box.covers(region.box()) and weights.allows(evidence))
+    :block(block) => {
+      for slot in 0..block_volume {
+        if not weights.allows(block.at(slot)) { return false }
+        if not box.has(region.cell_at(slot)) and block.at(slot) is not none { return false }
+      }
+
+      true
+    }
+    :split(children) => {
+      for octant, child in children {
+        if not child.is_within(region.child(octant), box, weights) { return false }
+      }
+
+      true
+    }
   }
 }
 
@@ -191,7 +238,7 @@ fn Node.divide(edit self, region: Region) {
 }
 
 // Makes a node uniform if its parts are all the same.
-fn Node.merge(edit self) {
+pub fn Node.merge(edit self) {
   claim if (old self).has_merged_children() { @is_merged() }
   claim every region: Region {
     if (old self).fits(region.size) {

@@ -1,8 +1,10 @@
 // A tree as bytes, in the form that FORMAT.md gives.
 
-import ./block { Block, pack }
+import cursor { Cursor }
+
+import ./block { Block, pack, unpack }
 import ./evidence { Evidence }
-import ./grid { Slot, block_volume }
+import ./grid { Slot, block_size, block_volume }
 import ./region { Region, world }
 import ./tree { Node, Tree }
 
@@ -58,3 +60,50 @@ fn run_end(block: Block, start: Slot) -> Int {
 }
 
 fn byte_of(evidence: Evidence?) -> u8 { u8.wrap(pack(evidence)) }
+
+// A cube of the wrong kind for its size, or a run that goes past its block.
+pub data Malformed {}
+
+// This also accepts forms that `put_tree` never writes, such as a cube that could be merged. Each
+// node is made from bytes of its own, so the input's size limits the time and the memory.
+pub fn read_tree(edit input: Cursor) -> Tree { Tree.of(read_node(edit input, world)) }
+
+fn read_node(edit input: Cursor, region: Region) -> Node {
+  claim if succeeds { result.fits(region.size) and result.is_merged() }
+  decreases region.levels()
+
+  kind = input.u8()
+  var node = if kind == uniform_kind {
+    Node.uniform(read_evidence(edit input))
+  } else if kind == block_kind and region.size == block_size {
+    Node.block(Box.of(read_runs(edit input)))
+  } else if kind == split_kind and region.size > block_size {
+    var children = [Node.uniform(none); 8]
+    for octant in 0..8 {
+      children[octant] = read_node(edit input, region.child(octant))
+    }
+
+    Node.split(Box.of(children))
+  } else {
+    fail Malformed {}
+  }
+
+  node.merge()
+  node
+}
+
+fn read_runs(edit input: Cursor) -> Block {
+  var block = Block.filled(none), start = 0
+  while start < block_volume {
+    decreases block_volume - start
+
+    end = start + input.u8() + 1
+    if end > block_volume { fail Malformed {} }
+    block.fill(start, end, read_evidence(edit input))
+    start = end
+  }
+
+  block
+}
+
+fn read_evidence(edit input: Cursor) -> Evidence? { unpack(i8.wrap(input.u8())) }

@@ -1,0 +1,38 @@
+// What a saved map has inside its envelope: the six settings, and then the tree.
+
+part of octree
+
+fn contents_of(settings: Settings, tree: Tree) -> List<u8> {
+  var out = List<u8>()
+  put_settings(edit out, settings)
+  tree_bytes.put_tree(edit out, tree)
+  out
+}
+
+fn put_settings(edit out: List<u8>, settings: Settings) {
+  out.put_le32(u32.wrap(settings.cell_size))
+  out.put_le32(u32.wrap(settings.range))
+  out.put_le32(u32.wrap(settings.hit_weight))
+  out.put_le32(u32.wrap(settings.pass_weight))
+  out.put_le32(u32.wrap(settings.min_evidence))
+  out.put_le32(u32.wrap(settings.max_evidence))
+}
+
+fn read_map(contents: [u8]) -> OccupancyMap {
+  var input = cursor.new(contents)
+  blank = OccupancyMap(read_settings(edit input))
+  tree = tree_bytes.read_tree(edit input)
+  if not tree.is_within(all_positions(blank.cell_size), blank.weights) { fail LoadError.damaged }
+  OccupancyMap { ..blank, tree }
+}
+
+fn read_settings(edit input: Cursor) -> Settings {
+  Settings {
+    cell_size: i32.wrap(input.le32()),
+    range: i32.wrap(input.le32()),
+    hit_weight: i32.wrap(input.le32()),
+    pass_weight: i32.wrap(input.le32()),
+    min_evidence: i32.wrap(input.le32()),
+    max_evidence: i32.wrap(input.le32()),
+  }
+}
