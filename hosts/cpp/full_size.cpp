@@ -31,6 +31,11 @@ static void save_and_load(const octree::OccupancyMap &map) {
   const double saving = milliseconds([&] { saved = map.save(); });
   std::printf("%.0f ms to save it, in %zu bytes\n", saving, saved.size());
   CHECK(saved.size() <= 10'000'000);
+
+  octree::OccupancyMap loaded;
+  std::printf("%.0f ms to load it\n",
+              milliseconds([&] { loaded = octree::OccupancyMap::load(saved); }));
+  CHECK(loaded.save() == saved);
 }
 
 static void map_a_warehouse() {

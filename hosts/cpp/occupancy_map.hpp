@@ -7,6 +7,7 @@
 #include <optional>
 #include <stdexcept>
 #include <type_traits>
+#include <utility>
 #include <vector>
 
 // Otherwise the C types are hidden, and g++ warns about each class that has one as a field.
@@ -52,6 +53,32 @@ struct Obstacle {
   State state;
 };
 
+// What OccupancyMap::load throws.
+class LoadError : public std::runtime_error {
+ public:
+  enum class Reason : octree_LoadError {
+    not_a_map = octree_LoadError_not_a_map,
+    unknown_version = octree_LoadError_unknown_version,
+    damaged = octree_LoadError_damaged,
+  };
+
+  explicit LoadError(Reason reason) : std::runtime_error(describe(reason)), reason_(reason) {}
+
+  Reason reason() const { return reason_; }
+
+ private:
+  static const char *describe(Reason reason) {
+    switch (reason) {
+      case Reason::not_a_map: return "the bytes are not a saved map";
+      case Reason::unknown_version: return "the saved map has an unknown version";
+      case Reason::damaged: break;
+    }
+    return "the saved map is damaged";
+  }
+
+  Reason reason_;
+};
+
 inline Settings default_settings() { return octree_default_settings(); }
 
 // Several threads may call the const methods at once, but not while another is in add_scan.
@@ -67,6 +94,21 @@ class OccupancyMap {
     }
     *handle = made.ok;
     map_.reset(handle.release());
+  }
+
+  // Throws LoadError unless `save` could have given these bytes. The map doesn't keep them.
+  static OccupancyMap load(const std::uint8_t *bytes, std::size_t count) {
+    auto handle = std::make_unique<octree_OccupancyMap>();
+    const auto loaded = octree_OccupancyMap_load({bytes, count});
+    if (loaded.kind != octree_OccupancyMapOrLoadError_ok) {
+      throw LoadError(static_cast<LoadError::Reason>(loaded.failed));
+    }
+    *handle = loaded.ok;
+    return OccupancyMap(std::move(handle));
+  }
+
+  static OccupancyMap load(const std::vector<std::uint8_t> &bytes) {
+    return load(bytes.data(), bytes.size());
   }
 
   Settings settings() const { return octree_OccupancyMap_settings(map_.get()); }
@@ -112,6 +154,10 @@ class OccupancyMap {
   }
 
  private:
+  // A template, so that `OccupancyMap({})` can't be taken to mean this.
+  template <class Handle>
+  explicit OccupancyMap(std::unique_ptr<Handle> handle) : map_(handle.release()) {}
+
   template <class List, class Item = std::remove_pointer_t<decltype(List::data)>>
   static std::vector<Item> into_vector(List list, void (*drop)(List *)) {
     // The list is freed even if the copy throws.

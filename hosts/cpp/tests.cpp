@@ -166,6 +166,76 @@ static void the_frontier_is_free_space_beside_unknown() {
   CHECK(cells.size() == 2 && same(cells[0], {50, 50, 50}) && same(cells[1], {150, 50, 50}));
 }
 
+using Bytes = std::vector<std::uint8_t>;
+
+static OccupancyMap scanned(int to, int times) {
+  OccupancyMap map;
+  for (int i = 0; i < times; i++) map.add_scan({50, 50, 50}, {{to, 50, 50}});
+  return map;
+}
+
+static void a_saved_map_loads_back() {
+  const auto map = scanned(2050, 1);
+  auto loaded = OccupancyMap::load(map.save());
+  CHECK(loaded.save() == map.save());
+
+  loaded.add_scan({50, 50, 50}, {{2050, 50, 50}});
+  CHECK(is_known_as(loaded.evidence_at({2050, 50, 50}), 6));
+  CHECK(is_known_as(map.evidence_at({2050, 50, 50}), 3));
+  CHECK(is_unknown(loaded.evidence_at({2150, 50, 50})));
+}
+
+// Replaces the last four bytes with the CRC-32 of the rest, worked out a bit at a time.
+static void mend_checksum(Bytes &bytes) {
+  const std::size_t end = bytes.size() - 4;
+  std::uint32_t sum = 0xffffffff;
+  for (std::size_t i = 0; i < end; i++) {
+    sum ^= bytes[i];
+    for (int bit = 0; bit < 8; bit++) sum = (sum >> 1) ^ (sum & 1 ? 0xedb88320 : 0);
+  }
+  for (int i = 0; i < 4; i++) bytes[end + i] = std::uint8_t(~sum >> (8 * i));
+}
+
+static bool is_refused(const Bytes &bytes, octree::LoadError::Reason reason, std::string message) {
+  try {
+    OccupancyMap::load(bytes);
+  } catch (const octree::LoadError &error) {
+    return error.reason() == reason && error.what() == message;
+  }
+  return false;
+}
+
+static void bad_bytes_throw_their_reason() {
+  using Reason = octree::LoadError::Reason;
+  CHECK(is_refused({}, Reason::not_a_map, "the bytes are not a saved map"));
+
+  auto bytes = scanned(2050, 1).save();
+  bytes[8] = 2;
+  CHECK(is_refused(bytes, Reason::damaged, "the saved map is damaged"));
+  mend_checksum(bytes);
+  CHECK(is_refused(bytes, Reason::unknown_version, "the saved map has an unknown version"));
+}
+
+// With the checksum mended, each change gets as far as the reader of cubes.
+static void changed_bytes_are_refused_or_are_another_map() {
+  const auto saved = scanned(2050, 1).save();
+  int accepted = 0;
+  for (std::size_t at = 12; at < saved.size() - 4; at++) {
+    for (int flip = 1; flip < 256; flip++) {
+      auto bytes = saved;
+      bytes[at] ^= flip;
+      mend_checksum(bytes);
+      try {
+        CHECK(OccupancyMap::load(bytes).save() == bytes);
+        accepted++;
+      } catch (const octree::LoadError &error) {
+        CHECK(error.reason() == octree::LoadError::Reason::damaged);
+      }
+    }
+  }
+  CHECK(accepted > 0);
+}
+
 static void several_threads_can_read_one_map() {
   OccupancyMap map;
   map.add_scan({0, 0, 0}, {{900, 0, 0}});
@@ -216,6 +286,7 @@ static void make_every_call(int low) {
 
   const Point least{INT32_MIN, INT32_MIN, INT32_MIN}, most{INT32_MAX, INT32_MAX, INT32_MAX};
   CHECK(map.occupied_cells(least, most).size() == 16 * 16 + 1);
+  CHECK(OccupancyMap::load(map.save()).save() == map.save());
 }
 
 static void every_call_fits_the_promised_stack() {
@@ -248,6 +319,9 @@ int main() {
   zeroed_values_are_unknown();
   a_line_stops_where_space_is_not_free();
   the_frontier_is_free_space_beside_unknown();
+  a_saved_map_loads_back();
+  bad_bytes_throw_their_reason();
+  changed_bytes_are_refused_or_are_another_map();
   several_threads_can_read_one_map();
   a_map_can_be_moved();
   every_call_fits_the_promised_stack();
