@@ -44,6 +44,7 @@ int main() {
 | `occupied_cells(corner, opposite)` | The centers of the occupied cells in the box, for drawing |
 | `evidence_at(point)` | Whether the cell `is_known`, and the `value` of its evidence, which is negative if it's free, and 0 if it's unknown |
 | `save()` | The settings and every cell's evidence, as bytes. FORMAT.md gives their form |
+| `save_part(corner, opposite)` | The same for just the box's cells, with all else unknown |
 | `OccupancyMap::load(bytes)` | Makes the map that was saved, or throws `LoadError`, whose `reason()` is `not_a_map`, `unknown_version` or `damaged` |
 
 To ask whether a point is clear, write `box_state(point, point) == State::free`. The answer of

@@ -79,6 +79,7 @@ fn Trial.compare_queries(self, a: Point, b: Point) {
     == @grid.first_obstacle(a, b)
   expect @map.frontier(a, b) == @grid.frontier(a, b)
   expect @map.occupied_cells(a, b) == @grid.occupied_cells(a, b)
+  expect @map.save_part(a, b) == @grid.cropped(a, b).save()
 }
 
 // A stray cell that only the library knew of would show in one of the two lists.

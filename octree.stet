@@ -252,6 +252,12 @@ export fn OccupancyMap.occupied_cells(self, corner: Point, opposite: Point) -> L
 // Returns the settings and every cell's evidence as bytes, in the form that FORMAT.md gives.
 export fn OccupancyMap.save(self) -> List<u8> { envelope.seal(contents_of(@settings(), @tree)) }
 
+// Saves a map that has this one's settings and the box's cells, and in which all else is unknown.
+// That map has a block wherever a face of the box cuts a merged cube, however vast the cube is.
+export fn OccupancyMap.save_part(self, corner: Point, opposite: Point) -> List<u8> {
+  envelope.seal(contents_of(@settings(), @tree.cropped(@box(corner, opposite))))
+}
+
 // Makes the map that was saved as these bytes. Any bytes that `save` couldn't give are refused.
 export fn OccupancyMap.load(bytes: [u8]) -> OccupancyMap fails LoadError {
   contents = envelope.open(bytes)

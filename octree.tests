@@ -353,6 +353,13 @@ test "the saved bytes are the model's" (history: History) {
   expect map.save() == grid.save()
 }
 
+test "a saved part is the model's" (history: History, a: Near, b: Near, c: Corner, d: Corner) {
+  (map, grid) = history.play()
+  for (from, to) in [(a.point(), b.point()), (c.point(grid.size), d.point(grid.size))] {
+    expect map.save_part(from, to) == grid.cropped(from, to).save()
+  }
+}
+
 test "a loaded map is the saved one" (history: History) {
   (map, _) = history.play()
   loaded = OccupancyMap.load(map.save())

@@ -2,7 +2,7 @@
 
 import codec
 
-import ./octree { OccupancyMap, Settings, default_settings }
+import ./octree { Obstacle, OccupancyMap, Settings, default_settings }
 import ./src/grid { Point }
 import ./src/model { point, saved_form, with_checksum }
 
@@ -80,7 +80,7 @@ test "a map with cells at both ends of the range is small" {
   var map = new_map()
   _ = map.add_scan(sensors[0], [most])
   _ = map.add_scan(sensors[1], [least])
-  expect map.save().size < 10_000
+  expect map.save().size < 10_000 and map.save_part(least, most) == map.save()
 
   loaded = OccupancyMap.load(map.save())
   places = [most, least, sensors[0], sensors[1], point(0, 0, 0)]
@@ -212,4 +212,27 @@ test "a few bytes can describe all of space" {
 
   _ = map.add_scan(at(0), [at(1)])
   expect evidence(OccupancyMap.load(map.save()), [-1, 0, 1, 2]) == [-1, -2, 2, -1]
+}
+
+test "a part has the box's cells, up to its faces, and no others" {
+  short = OccupancyMap.load(map_a().save_part(point(1999, 99, 99), point(1000, 0, 0)))
+  expect evidence(short, [950, 1050, 1950, 2050]) == [none, -1, -1, none]
+  expect short.first_obstacle(at(1050), at(3000)) == Obstacle { center: at(2050), state: :unknown }
+
+  long = OccupancyMap.load(map_a().save_part(point(2000, 99, 99), point(1000, 0, 0)))
+  expect long.first_obstacle(at(1050), at(3000)) == Obstacle { center: at(2050), state: :occupied }
+}
+
+test "a part with no known cell is a new map" {
+  expect map_a().save_part(point(5000, 0, 0), point(6000, 99, 99)) == new_map().save()
+}
+
+test "a part of a vast cube only divides it along the box's faces" {
+  world = whole_world(-1)
+  expect world.save_part(point(0, 0, 0), most) == load_cube([0, 0xff], 1, cell_size: 1).save()
+
+  (low, high) = (point(-3, 1, 5), point(40, 50, 60))
+  small = OccupancyMap.load(world.save_part(low, high))
+  expect small.box_state(low, high) == :free
+  expect small.frontier(least, most).size == 44 * 50 * 56 - 42 * 48 * 54
 }

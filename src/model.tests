@@ -239,6 +239,15 @@ fn block_rank(at: Cell) -> i128 {
   rank
 }
 
+pub fn Grid.cropped(self, a: Point, b: Point) -> Grid {
+  var inside = Grid { ..self, evidence: Map() }
+  for at in @known_cells(a, b) {
+    inside.evidence[at] = @evidence.get(at) else panic("it's known")
+  }
+
+  inside
+}
+
 // The grid's bytes, written from FORMAT.md.
 pub fn Grid.save(self) -> List<u8> {
   root = @cube_bytes(@evidence.keys(), cell(-1 << 31, -1 << 31, -1 << 31), 1 << 32)

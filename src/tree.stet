@@ -1,6 +1,8 @@
 // The tree of cubes that holds the evidence. A cube whose cells all have the same evidence is
 // merged into one node, from the size of a block upward.
 
+part tree_part
+
 import ./block { Block }
 import ./evidence { Evidence, State, Weights, state_of }
 import ./grid { Cell, CellBox, Slot, block_size, block_volume, corner_of, slot_of }

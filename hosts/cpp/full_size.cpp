@@ -36,6 +36,14 @@ static void save_and_load(const octree::OccupancyMap &map) {
   std::printf("%.0f ms to load it\n",
               milliseconds([&] { loaded = octree::OccupancyMap::load(saved); }));
   CHECK(loaded.save() == saved);
+
+  // This cuts through the map on all six sides.
+  const Point low{350, -19'750, 150}, high{99'650, 19'750, 7'750};
+  std::printf("%.0f ms to save most of it as a part\n",
+              milliseconds([&] { saved = map.save_part(low, high); }));
+  const auto part = octree::OccupancyMap::load(saved);
+  CHECK(part.occupied_cells(everywhere_low, everywhere_high).size() ==
+        map.occupied_cells(low, high).size());
 }
 
 static void map_a_warehouse() {

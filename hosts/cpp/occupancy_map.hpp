@@ -153,6 +153,11 @@ class OccupancyMap {
     return into_vector(octree_OccupancyMap_save(map_.get()), octree_drop_U8List);
   }
 
+  std::vector<std::uint8_t> save_part(Point corner, Point opposite) const {
+    return into_vector(octree_OccupancyMap_save_part(map_.get(), &corner, &opposite),
+                       octree_drop_U8List);
+  }
+
  private:
   // A template, so that `OccupancyMap({})` can't be taken to mean this.
   template <class Handle>

@@ -249,7 +249,7 @@ static void several_threads_can_read_one_map() {
         CHECK(cells.size() == 1 && same(cells[0], {950, 50, 50}));
         CHECK(map.frontier({-999, -999, -999}, {999, 999, 999}).size() == 9);
         CHECK(map.box_state({0, 0, 0}, {899, 99, 99}) == State::free);
-        CHECK(map.save() == saved);
+        CHECK(map.save() == saved && map.save_part({0, 0, 0}, {900, 0, 0}) == saved);
       }
     });
   }
@@ -287,6 +287,8 @@ static void make_every_call(int low) {
   const Point least{INT32_MIN, INT32_MIN, INT32_MIN}, most{INT32_MAX, INT32_MAX, INT32_MAX};
   CHECK(map.occupied_cells(least, most).size() == 16 * 16 + 1);
   CHECK(OccupancyMap::load(map.save()).save() == map.save());
+  const auto part = OccupancyMap::load(map.save_part({low + 1, low + 1, low + 1}, last));
+  CHECK(is_unknown(part.evidence_at(first)) && is_known_as(part.evidence_at(last), 2));
 }
 
 static void every_call_fits_the_promised_stack() {
