@@ -46,6 +46,7 @@ int main() {
 | `save()` | The settings and every cell's evidence, as bytes. FORMAT.md gives their form |
 | `save_part(corner, opposite)` | The same for just the box's cells, with all else unknown |
 | `OccupancyMap::load(bytes)` | Makes the map that was saved, or throws `LoadError`, whose `reason()` is `not_a_map`, `unknown_version` or `damaged` |
+| `join(other)` | Brings in another map's evidence, or throws `std::invalid_argument` if the cell sizes differ |
 
 To ask whether a point is clear, write `box_state(point, point) == State::free`. The answer of
 `evidence_at` can't be compared with a number, so read its fields:

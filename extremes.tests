@@ -111,6 +111,14 @@ fn Trial.run(edit self) {
   @compare_everything()
 }
 
+// These all start at the anchor, so that two trials know some of the same cells.
+fn Trial.add_rays(edit self) {
+  for _ in 0..6 {
+    points = List.filled_by(6, _ => @any_point())
+    for _ in 0..@rng.between(1, 3) { @scan(@anchor, points) }
+  }
+}
+
 type Weight = i32 where 1 <= it <= 127
 
 data Weights { hit: Weight, pass: Weight, floor: Weight, ceiling: Weight }
@@ -151,6 +159,22 @@ test "any cells and weights in any place give the model's answers" (
   anchor = point(rng.between(least, most), rng.between(least, most), rng.between(least, most))
   var trial = Trial(settings_for(size, rng.between(1, 40 * size), weights), anchor, rng.next())
   trial.run()
+}
+
+test "maps with any weights join as the model's do" (
+  size: CellSize,
+  ours: Weights,
+  theirs: Weights,
+  seed: u64,
+) {
+  anchor = point(most, least, 0)
+  var trial = Trial(settings_for(size, 20 * size, ours), anchor, seed)
+  var other = Trial(settings_for(size, 10 * size, theirs), anchor, ~seed)
+  trial.add_rays()
+  other.add_rays()
+  trial.map.join(other.map)
+  trial.grid.join(other.grid)
+  trial.compare_everything()
 }
 
 test "the longest rays in the largest cells give the model's answers" {

@@ -268,6 +268,17 @@ export fn OccupancyMap.load(bytes: [u8]) -> OccupancyMap fails LoadError {
   map
 }
 
+// Two maps can't be joined, since their cells aren't the same size.
+pub type JoinError = cell_sizes_differ
+
+// Brings in another map's evidence. A cell that both know takes the higher, and evidence past this
+// map's bounds becomes the nearer bound. In C, passing one handle as both maps stops the process,
+// so skip that call, which would change nothing.
+export fn OccupancyMap.join(edit self, other: OccupancyMap) fails JoinError {
+  if other.cell_size != @cell_size { fail :cell_sizes_differ }
+  @tree.join(other.tree, @weights)
+}
+
 // Whether each point is a cell's center, none is repeated, and they're in the one fixed order.
 spec fn OccupancyMap.are_ordered_centers(self, points: [Point]) -> Bool {
   order.is_ordered(points.map(point => cell_of(point, @cell_size)))

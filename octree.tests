@@ -366,6 +366,14 @@ test "a loaded map is the saved one" (history: History) {
   expect loaded.settings() == map.settings() and loaded.tree.root == map.tree.root
 }
 
+test "a joined map is the model's" (first: History, second: History) {
+  var (map, grid) = first.play()
+  (other, other_grid) = History { ..second, size: first.size }.play()
+  map.join(other)
+  grid.join(other_grid)
+  expect map.save() == grid.save()
+}
+
 test "merging changes no list, or its order" {
   merged = cleared_room()
 

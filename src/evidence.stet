@@ -70,3 +70,10 @@ pub inline fn Weights.updated(self, before: Evidence?, mark: Mark) -> Evidence? 
     :hit => Evidence(min(total + @hit, @highest))
   }
 }
+
+// Returns a cell's evidence after a join. The other map's bounds may be wider than these.
+pub inline fn Weights.joined(self, ours: Evidence?, theirs: Evidence?) -> Evidence? {
+  total = theirs else return ours
+  bounded = total.clamp(@lowest, @highest)
+  if ours is some(own) and own > bounded { own } else { bounded }
+}

@@ -239,6 +239,12 @@ fn block_rank(at: Cell) -> i128 {
   rank
 }
 
+pub fn Grid.join(edit self, other: Grid) {
+  for at, theirs in other.evidence {
+    @evidence[at] = max(@evidence.get(at) else theirs, theirs).clamp(@lowest, @highest)
+  }
+}
+
 pub fn Grid.cropped(self, a: Point, b: Point) -> Grid {
   var inside = Grid { ..self, evidence: Map() }
   for at in @known_cells(a, b) {

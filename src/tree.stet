@@ -1,7 +1,7 @@
 // The tree of cubes that holds the evidence. A cube whose cells all have the same evidence is
 // merged into one node, from the size of a block upward.
 
-part tree_part
+part tree_join, tree_part
 
 import ./block { Block }
 import ./evidence { Evidence, State, Weights, state_of }

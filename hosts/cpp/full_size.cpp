@@ -26,7 +26,7 @@ static long peak_megabytes() {
   return usage.ru_maxrss / 1024;
 }
 
-static void save_and_load(const octree::OccupancyMap &map) {
+static void save_load_and_join(const octree::OccupancyMap &map) {
   std::vector<std::uint8_t> saved;
   const double saving = milliseconds([&] { saved = map.save(); });
   std::printf("%.0f ms to save it, in %zu bytes\n", saving, saved.size());
@@ -41,9 +41,12 @@ static void save_and_load(const octree::OccupancyMap &map) {
   const Point low{350, -19'750, 150}, high{99'650, 19'750, 7'750};
   std::printf("%.0f ms to save most of it as a part\n",
               milliseconds([&] { saved = map.save_part(low, high); }));
-  const auto part = octree::OccupancyMap::load(saved);
+  auto part = octree::OccupancyMap::load(saved);
   CHECK(part.occupied_cells(everywhere_low, everywhere_high).size() ==
         map.occupied_cells(low, high).size());
+
+  std::printf("%.0f ms to join the whole into that part\n", milliseconds([&] { part.join(map); }));
+  CHECK(part.save() == map.save());
 }
 
 static void map_a_warehouse() {
@@ -98,7 +101,7 @@ static void map_a_warehouse() {
 
   std::printf("%ld MB of memory at most, so far\n", peak_megabytes());
 
-  save_and_load(map);
+  save_load_and_join(map);
 
   std::vector<Point> frontier;
   const double listing =

@@ -81,7 +81,7 @@ class LoadError : public std::runtime_error {
 
 inline Settings default_settings() { return octree_default_settings(); }
 
-// Several threads may call the const methods at once, but not while another is in add_scan.
+// Several threads may call the const methods at once, but not while another is in add_scan or join.
 // A map that has been moved from can only be assigned to or destroyed.
 class OccupancyMap {
  public:
@@ -121,6 +121,16 @@ class OccupancyMap {
 
   std::size_t add_scan(Point sensor, const std::vector<Point> &points) {
     return add_scan(sensor, points.data(), points.size());
+  }
+
+  // Throws std::invalid_argument, and changes nothing, if the cell sizes differ.
+  void join(const OccupancyMap &other) {
+    // That would change nothing, and the library stops if it's asked to edit a map that it reads.
+    if (&other == this) return;
+    const auto joined = octree_OccupancyMap_join(map_.get(), other.map_.get());
+    if (joined.kind != octree_NothingOrJoinError_ok) {
+      throw std::invalid_argument("the maps' cell sizes differ");
+    }
   }
 
   Evidence evidence_at(Point point) const {

@@ -236,6 +236,25 @@ static void changed_bytes_are_refused_or_are_another_map() {
   CHECK(accepted > 0);
 }
 
+static void maps_can_be_joined() {
+  auto a = scanned(2050, 1), b = scanned(3050, 3);
+  a.join(b);
+  CHECK(is_known_as(a.evidence_at({2050, 50, 50}), 3));
+  CHECK(is_known_as(a.evidence_at({2150, 50, 50}), -3));
+  CHECK(b.save() == scanned(3050, 3).save());
+
+  const auto both = a.save();
+  a.join(a);
+  CHECK(a.save() == both);
+
+  try {
+    a.join(OccupancyMap({50, 30'000, 3, 1, -3, 6}));
+    CHECK(false);
+  } catch (const std::invalid_argument &) {
+    CHECK(a.save() == both);
+  }
+}
+
 static void several_threads_can_read_one_map() {
   OccupancyMap map;
   map.add_scan({0, 0, 0}, {{900, 0, 0}});
@@ -250,6 +269,10 @@ static void several_threads_can_read_one_map() {
         CHECK(map.frontier({-999, -999, -999}, {999, 999, 999}).size() == 9);
         CHECK(map.box_state({0, 0, 0}, {899, 99, 99}) == State::free);
         CHECK(map.save() == saved && map.save_part({0, 0, 0}, {900, 0, 0}) == saved);
+
+        OccupancyMap own;
+        own.join(map);
+        CHECK(own.save() == saved);
       }
     });
   }
@@ -287,8 +310,10 @@ static void make_every_call(int low) {
   const Point least{INT32_MIN, INT32_MIN, INT32_MIN}, most{INT32_MAX, INT32_MAX, INT32_MAX};
   CHECK(map.occupied_cells(least, most).size() == 16 * 16 + 1);
   CHECK(OccupancyMap::load(map.save()).save() == map.save());
-  const auto part = OccupancyMap::load(map.save_part({low + 1, low + 1, low + 1}, last));
+  auto part = OccupancyMap::load(map.save_part({low + 1, low + 1, low + 1}, last));
   CHECK(is_unknown(part.evidence_at(first)) && is_known_as(part.evidence_at(last), 2));
+  part.join(map);
+  CHECK(part.save() == map.save());
 }
 
 static void every_call_fits_the_promised_stack() {
@@ -324,6 +349,7 @@ int main() {
   a_saved_map_loads_back();
   bad_bytes_throw_their_reason();
   changed_bytes_are_refused_or_are_another_map();
+  maps_can_be_joined();
   several_threads_can_read_one_map();
   a_map_can_be_moved();
   every_call_fits_the_promised_stack();
