@@ -275,6 +275,25 @@ pub type JoinError = cell_sizes_differ
 // map's bounds becomes the nearer bound. In C, passing one handle as both maps stops the process,
 // so skip that call, which would change nothing.
 export fn OccupancyMap.join(edit self, other: OccupancyMap) fails JoinError {
+  claim fails == (other.cell_size != old @cell_size)
+  claim if fails { self == old self }
+  claim @cell_size == old @cell_size and @range == old @range and @weights == old @weights
+  claim if succeeds {
+    every cell: Cell {
+      @weights.is_join_of(@tree.holds(cell), (old @tree).holds(cell), other.tree.holds(cell))
+    }
+  }
+
+  // No obstacle is lost, and nothing is cleared that neither map had clear.
+  claim if succeeds {
+    every cell: Cell {
+      (ours, theirs) = ((old @tree).state(cell), other.tree.state(cell))
+      is_blocked = ours == :occupied or theirs == :occupied
+      (@tree.state(cell) == :occupied) == is_blocked
+        and (@tree.state(cell) == :free) == (not is_blocked and (ours == :free or theirs == :free))
+    }
+  }
+
   if other.cell_size != @cell_size { fail :cell_sizes_differ }
   @tree.join(other.tree, @weights)
 }

@@ -71,8 +71,17 @@ pub inline fn Weights.updated(self, before: Evidence?, mark: Mark) -> Evidence? 
   }
 }
 
+// Whether `joined` is the higher of what the two maps know of a cell, or the bound that's nearest.
+pub spec fn Weights.is_join_of(self, joined: Evidence?, a: Evidence?, b: Evidence?) -> Bool {
+  higher = if a is some(first) and b is some(second) { max(first, second) } else { a else b }
+  total = higher else return joined is none
+  joined == if total < @lowest { @lowest } else if total > @highest { @highest } else { total }
+}
+
 // Returns a cell's evidence after a join. The other map's bounds may be wider than these.
 pub inline fn Weights.joined(self, ours: Evidence?, theirs: Evidence?) -> Evidence? {
+  claim if @allows(ours) { @is_join_of(result, ours, theirs) }
+
   total = theirs else return ours
   bounded = total.clamp(@lowest, @highest)
   if ours is some(own) and own > bounded { own } else { bounded }

@@ -31,15 +31,30 @@ fn Node.join(edit self, region: Region, other: Node, weights: Weights) {
   }
 
   @divide(region)
+  spec divided = self
   if edit self is :block(block) {
     leaf = other.leaf_at(region, region.low)
     for slot in 0..block_volume {
+      invariant every at: Slot {
+        before = divided.holds(region, region.cell_at(at))
+        block.at(at)
+          == if at < slot { weights.joined(before, leaf.at(region.cell_at(at))) } else { before }
+      }
+
       block.fill(slot, slot + 1, weights.joined(block.at(slot), leaf.at(region.cell_at(slot))))
     }
   }
 
   if edit self is :split(children) {
     for octant in 0..8 {
+      invariant every cell: Cell {
+        if region.has(cell) {
+          (at, before) = (region.octant_of(cell), divided.holds(region, cell))
+          children[at].holds(region.child(at), cell)
+            == if at < octant { weights.joined(before, other.holds(region, cell)) } else { before }
+        }
+      }
+
       theirs = if other is :split(halves) { halves[octant] } else { other }
       children[octant].join(region.child(octant), theirs, weights)
     }

@@ -32,6 +32,11 @@ fn Node.cropped(self, region: Region, box: CellBox) -> Node {
     leaf = @leaf_at(region, region.low)
     var block = Block.filled(none)
     for slot in 0..block_volume {
+      invariant every at: Slot {
+        inner = region.cell_at(at)
+        block.at(at) == if at < slot and box.has(inner) { leaf.at(inner) } else { none }
+      }
+
       cell = region.cell_at(slot)
       if box.has(cell) { block.fill(slot, slot + 1, leaf.at(cell)) }
     }
@@ -40,6 +45,14 @@ fn Node.cropped(self, region: Region, box: CellBox) -> Node {
   } else {
     var children = [Node.uniform(none); 8]
     for octant in 0..8 {
+      invariant every cell: Cell {
+        at = region.octant_of(cell)
+        if region.has(cell) and at < octant {
+          children[at].holds(region.child(at), cell)
+            == if box.has(cell) { @holds(region, cell) } else { none }
+        }
+      }
+
       child = if self is :split(halves) { halves[octant] } else { self }
       children[octant] = child.cropped(region.child(octant), box)
     }
