@@ -2,7 +2,27 @@
 
 part of octree
 
+// The bytes that a map saves to.
+spec fn OccupancyMap.saved(self) -> [u8] { envelope.sealed(@contents()) }
+
+spec fn OccupancyMap.contents(self) -> [u8] {
+  settings_bytes(@settings()) + tree_bytes.node_bytes(@tree.root)
+}
+
+spec fn settings_bytes(settings: Settings) -> [u8] {
+  number_bytes(settings.cell_size)
+    + number_bytes(settings.range)
+    + number_bytes(settings.hit_weight)
+    + number_bytes(settings.pass_weight)
+    + number_bytes(settings.min_evidence)
+    + number_bytes(settings.max_evidence)
+}
+
+spec fn number_bytes(number: i32) -> [u8] { u32.wrap(number).le_bytes() }
+
 fn contents_of(settings: Settings, tree: Tree) -> List<u8> {
+  claim result == settings_bytes(settings) + tree_bytes.node_bytes(tree.root)
+
   var out = List<u8>()
   put_settings(edit out, settings)
   tree_bytes.put_tree(edit out, tree)
@@ -10,6 +30,8 @@ fn contents_of(settings: Settings, tree: Tree) -> List<u8> {
 }
 
 fn put_settings(edit out: List<u8>, settings: Settings) {
+  claim out == old out + settings_bytes(settings)
+
   out.put_le32(u32.wrap(settings.cell_size))
   out.put_le32(u32.wrap(settings.range))
   out.put_le32(u32.wrap(settings.hit_weight))

@@ -79,3 +79,35 @@ proof fn cells_decide_the_list(map: OccupancyMap, a: [Point], b: [Point]) {
   order.ordered_cells_differ(b_cells)
   same_members_sorted(a_cells, b_cells, order.comes_before)
 }
+
+pub proof fn equal_evidence_gives_equal_bytes(a: OccupancyMap, b: OccupancyMap) {
+  require a.settings() == b.settings()
+  require every point: Point { a.evidence_at(point) == b.evidence_at(point) }
+
+  claim a.save() == b.save()
+
+  prove every cell: Cell { a.tree.holds(cell) == b.tree.holds(cell) } by {
+    prove a.evidence_at(center_of(cell, a.cell_size)) == b.evidence_at(center_of(cell, a.cell_size))
+  }
+
+  cells_decide_the_tree(a.tree, b.tree)
+}
+
+// Whatever two maps know outside a box, their parts can't be told apart.
+pub proof fn a_part_says_nothing_of_the_rest(
+  a: OccupancyMap,
+  b: OccupancyMap,
+  from: Point,
+  to: Point,
+) {
+  require a.settings() == b.settings()
+  require every cell: Cell {
+    if a.box_has(from, to, cell) { a.tree.holds(cell) == b.tree.holds(cell) }
+  }
+
+  claim a.save_part(from, to) == b.save_part(from, to)
+
+  if a.tree.cropped(a.box(from, to)) returns in_a and b.tree.cropped(b.box(from, to)) returns in_b {
+    cells_decide_the_tree(in_a, in_b)
+  }
+}

@@ -21,7 +21,7 @@ import ./src/line { Line, no_point_is_missed }
 import ./src/order
 import ./src/scan { Scan, Sensor }
 import ./src/survey
-import ./src/tree { Tree }
+import ./src/tree { Tree, cells_decide_the_tree }
 import ./src/tree_bytes
 
 pub data Settings {
@@ -250,12 +250,34 @@ export fn OccupancyMap.occupied_cells(self, corner: Point, opposite: Point) -> L
 }
 
 // Returns the settings and every cell's evidence as bytes, in the form that FORMAT.md gives.
-export fn OccupancyMap.save(self) -> List<u8> { envelope.seal(contents_of(@settings(), @tree)) }
+export fn OccupancyMap.save(self) -> List<u8> {
+  claim result == @saved()
+
+  envelope.seal(contents_of(@settings(), @tree))
+}
 
 // Saves a map that has this one's settings and the box's cells, and in which all else is unknown.
 // That map has a block wherever a face of the box cuts a merged cube, however vast the cube is.
 export fn OccupancyMap.save_part(self, corner: Point, opposite: Point) -> List<u8> {
-  envelope.seal(contents_of(@settings(), @tree.cropped(@box(corner, opposite))))
+  claim every part: OccupancyMap {
+    if part.is_part_of(self, corner, opposite) { result == part.saved() }
+  }
+
+  inside = @tree.cropped(@box(corner, opposite))
+  prove every part: OccupancyMap {
+    if part.is_part_of(self, corner, opposite) { part.tree == inside }
+  } by {
+    cells_decide_the_tree(part.tree, inside)
+  }
+
+  envelope.seal(contents_of(@settings(), inside))
+}
+
+spec fn OccupancyMap.is_part_of(self, whole: OccupancyMap, corner: Point, opposite: Point) -> Bool {
+  @settings() == whole.settings() and every cell: Cell {
+    @tree.holds(cell)
+      == if whole.box_has(corner, opposite, cell) { whole.tree.holds(cell) } else { none }
+  }
 }
 
 // Makes the map that was saved as these bytes. Any bytes that `save` couldn't give are refused.

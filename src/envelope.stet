@@ -9,7 +9,14 @@ const header_size = 12
 // Why some bytes were refused.
 pub type LoadError = not_a_map | unknown_version | damaged
 
+pub spec fn sealed(contents: [u8]) -> [u8] {
+  front = signature + version.le_bytes() + contents
+  front + crc.crc32_of(0, front).le_bytes()
+}
+
 pub fn seal(contents: [u8]) -> List<u8> {
+  claim result == sealed(contents)
+
   var out = copy signature
   out.put_le32(version)
   out.extend(contents)

@@ -15,11 +15,33 @@ const block_kind: u8 = 2
 
 const longest_run = 256
 
-pub fn put_tree(edit out: List<u8>, tree: Tree) { put_node(edit out, tree.root, world) }
+pub spec fn node_bytes(node: Node) -> [u8] {
+  match node {
+    :uniform(evidence) => [uniform_kind, byte_of(evidence)]
+    :block(block) => [block_kind] + runs_from(block, 0)
+    :split(children) => [split_kind] + children.flat_map(child => node_bytes(child))
+  }
+}
+
+spec fn runs_from(block: Block, start: Int) -> [u8] {
+  decreases block_volume - start
+
+  if not 0 <= start < block_volume { return [] }
+
+  end = run_end(block, start)
+  [u8(end - start - 1), byte_of(block.at(start))] + runs_from(block, end)
+}
+
+pub fn put_tree(edit out: List<u8>, tree: Tree) {
+  claim out == old out + node_bytes(tree.root)
+
+  put_node(edit out, tree.root, world)
+}
 
 fn put_node(edit out: List<u8>, node: Node, region: Region) {
   proved require node.fits(region.size)
 
+  claim out == old out + node_bytes(node)
   decreases region.levels()
 
   match node {
@@ -30,14 +52,22 @@ fn put_node(edit out: List<u8>, node: Node, region: Region) {
     }
     :split(children) => {
       out.push(split_kind)
-      for octant, child in children { put_node(edit out, child, region.child(octant)) }
+      for octant, child in children {
+        invariant out
+          == old out + [split_kind] + children[..octant].flat_map(done => node_bytes(done))
+
+        put_node(edit out, child, region.child(octant))
+      }
     }
   }
 }
 
 fn put_runs(edit out: List<u8>, block: Block) {
+  claim out == old out + runs_from(block, 0)
+
   var start = 0
   while start < block_volume {
+    invariant out + runs_from(block, start) == old out + runs_from(block, 0)
     decreases block_volume - start
 
     end = run_end(block, start)
@@ -50,6 +80,7 @@ fn put_runs(edit out: List<u8>, block: Block) {
 // The slot just past the run that begins at `start`.
 fn run_end(block: Block, start: Slot) -> Int {
   claim start < result <= min(start + longest_run, block_volume)
+  claim every slot in start..result { block.at(slot) == block.at(start) }
 
   limit = min(start + longest_run, block_volume)
   for slot in start + 1..limit {
