@@ -41,6 +41,10 @@ fn put_settings(edit out: List<u8>, settings: Settings) {
 }
 
 fn read_map(contents: [u8]) -> OccupancyMap {
+  claim every map: OccupancyMap {
+    if contents.starts_with(map.contents()) { succeeds and result == map }
+  }
+
   var input = cursor.new(contents)
   blank = OccupancyMap(read_settings(edit input))
   tree = tree_bytes.read_tree(edit input)
@@ -49,6 +53,12 @@ fn read_map(contents: [u8]) -> OccupancyMap {
 }
 
 fn read_settings(edit input: Cursor) -> Settings {
+  claim every written: Settings {
+    if (old input.rest).starts_with(settings_bytes(written)) {
+      succeeds and result == written and old input.rest == settings_bytes(written) + input.rest
+    }
+  }
+
   Settings {
     cell_size: i32.wrap(input.le32()),
     range: i32.wrap(input.le32()),

@@ -111,3 +111,31 @@ pub proof fn a_part_says_nothing_of_the_rest(
     cells_decide_the_tree(in_a, in_b)
   }
 }
+
+// The two maps are equal in every field, so no query or later scan can tell them apart.
+pub proof fn a_saved_map_loads_back(map: OccupancyMap) {
+  claim OccupancyMap.load(map.save()) == map
+}
+
+pub proof fn added_bytes_are_refused(map: OccupancyMap, bytes: [u8]) {
+  require bytes.starts_with(map.saved()), bytes.size > map.saved().size
+
+  claim OccupancyMap.load(bytes) fails
+}
+
+pub proof fn bytes_cut_short_are_refused(map: OccupancyMap, bytes: [u8], size: Size) {
+  require bytes == map.saved(), size < bytes.size
+
+  claim if OccupancyMap.load(bytes) returns _ { OccupancyMap.load(bytes[..size]) fails }
+}
+
+pub proof fn a_changed_byte_is_refused(map: OccupancyMap, bytes: [u8], at: Size, byte: u8) {
+  require at < map.saved().size, byte != map.saved()[at]
+  require bytes == map.saved().with_item_at(at, byte)
+
+  claim OccupancyMap.load(bytes) fails
+
+  if OccupancyMap.load(bytes) returns other {
+    envelope.a_changed_byte_breaks_the_seal(map.contents(), other.contents(), at, byte)
+  }
+}

@@ -61,6 +61,7 @@ export fn default_settings() -> Settings {
 pub type BadSetting = cell_size | range | hit_weight | pass_weight | min_evidence | max_evidence
 
 pub type OccupancyMap { cell_size: CellSize, range: i32, weights: Weights, tree: Tree }
+  claim @range >= 1
   // Evidence stays within its bounds.
   claim every cell: Cell { @weights.allows(@tree.holds(cell)) }
   // Space past the last position is unknown.
@@ -282,6 +283,16 @@ spec fn OccupancyMap.is_part_of(self, whole: OccupancyMap, corner: Point, opposi
 
 // Makes the map that was saved as these bytes. Any bytes that `save` couldn't give are refused.
 export fn OccupancyMap.load(bytes: [u8]) -> OccupancyMap fails LoadError {
+  claim if succeeds { bytes == result.saved() }
+  claim every original: OccupancyMap {
+    if bytes == original.saved() { succeeds and result == original }
+  }
+
+  // No saved map is the start of another.
+  claim every original: OccupancyMap {
+    if succeeds and bytes.starts_with(original.saved()) { bytes == original.saved() }
+  }
+
   contents = envelope.open(bytes)
   map = read_map(contents) catch _ { fail :damaged }
 

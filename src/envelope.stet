@@ -27,10 +27,33 @@ pub fn seal(contents: [u8]) -> List<u8> {
 // Returns the contents. The checksum is tested first, so that a damaged version isn't taken for a
 // later one.
 pub fn open(bytes: [u8]) -> [u8] fails LoadError {
+  claim every contents: List<u8> {
+    if bytes == sealed(contents) { succeeds and result == contents }
+  }
+
+  claim if succeeds { bytes == sealed(result) }
+
   if not bytes.starts_with(signature) { fail :not_a_map }
 
   end = bytes.size - 4
   if end < header_size or bytes.le32(end) != crc.crc32(0, bytes[..end]) { fail :damaged }
   if bytes.le32(signature.size) != version { fail :unknown_version }
   bytes[header_size..end]
+}
+
+pub proof fn a_changed_byte_breaks_the_seal(contents: [u8], other: [u8], at: Int, byte: u8) {
+  require 0 <= at < sealed(contents).size, byte != sealed(contents)[at]
+
+  claim sealed(contents).with_item_at(at, byte) != sealed(other)
+
+  spec end = sealed(contents).size - 4
+  spec front = sealed(contents)[..end]
+  if sealed(contents).with_item_at(at, byte) == sealed(other) {
+    if at < end {
+      prove sealed(other)[..end] == front.with_item_at(at, byte)
+      crc.crc32_shows_change(0, front, at, byte)
+    } else {
+      prove sealed(other)[..end] == front
+    }
+  }
 }

@@ -242,6 +242,7 @@ fn Node.divide(edit self, region: Region) {
 // Makes a node uniform if its parts are all the same.
 pub fn Node.merge(edit self) {
   claim if (old self).has_merged_children() { @is_merged() }
+  claim if (old self).is_merged() { self == old self }
   claim every region: Region {
     if (old self).fits(region.size) {
       @fits(region.size)

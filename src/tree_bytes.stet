@@ -2,7 +2,7 @@
 
 import cursor { Cursor }
 
-import ./block { Block, pack, unpack }
+import ./block { Block, pack, slots_decide_the_block, unpack }
 import ./evidence { Evidence }
 import ./grid { Slot, block_size, block_volume }
 import ./region { Region, world }
@@ -97,10 +97,27 @@ pub data Malformed {}
 
 // This also accepts forms that `put_tree` never writes, such as a cube that could be merged. Each
 // node is made from bytes of its own, so the input's size limits the time and the memory.
-pub fn read_tree(edit input: Cursor) -> Tree { Tree.of(read_node(edit input, world)) }
+pub fn read_tree(edit input: Cursor) -> Tree {
+  claim every tree: Tree {
+    if (old input.rest).starts_with(node_bytes(tree.root)) { succeeds and result == tree }
+  }
+
+  Tree.of(read_node(edit input, world))
+}
+
+// Whether `rest` begins with a node that a tree could have in this region.
+spec fn comes_next(node: Node, region: Region, rest: [u8]) -> Bool {
+  node.fits(region.size) and node.is_merged() and rest.starts_with(node_bytes(node))
+}
 
 fn read_node(edit input: Cursor, region: Region) -> Node {
   claim if succeeds { result.fits(region.size) and result.is_merged() }
+  claim every written: Node {
+    if comes_next(written, region, old input.rest) {
+      succeeds and result == written and old input.rest == node_bytes(written) + input.rest
+    }
+  }
+
   decreases region.levels()
 
   kind = input.u8()
@@ -111,6 +128,15 @@ fn read_node(edit input: Cursor, region: Region) -> Node {
   } else if kind == split_kind and region.size > block_size {
     var children = [Node.uniform(none); 8]
     for octant in 0..8 {
+      invariant every written: Node {
+        if comes_next(written, region, old input.rest) {
+          written is :split(halves)
+            and children[..octant] == halves[..octant]
+            and old input.rest
+              == [split_kind] + halves[..octant].flat_map(done => node_bytes(done)) + input.rest
+        }
+      }
+
       children[octant] = read_node(edit input, region.child(octant))
     }
 
@@ -124,14 +150,34 @@ fn read_node(edit input: Cursor, region: Region) -> Node {
 }
 
 fn read_runs(edit input: Cursor) -> Block {
+  claim every written: Block {
+    if (old input.rest).starts_with(runs_from(written, 0)) {
+      succeeds and result == written and old input.rest == runs_from(written, 0) + input.rest
+    }
+  }
+
   var block = Block.filled(none), start = 0
   while start < block_volume {
+    invariant every written: Block {
+      if (old input.rest).starts_with(runs_from(written, 0)) {
+        left = runs_from(written, start)
+        input.rest == left + (old input.rest)[runs_from(written, 0).size..]
+          and every slot in 0..start { block.at(slot) == written.at(slot) }
+      }
+    }
+
     decreases block_volume - start
 
     end = start + input.u8() + 1
     if end > block_volume { fail Malformed {} }
     block.fill(start, end, read_evidence(edit input))
     start = end
+  }
+
+  prove every written: Block {
+    if (old input.rest).starts_with(runs_from(written, 0)) { block == written }
+  } by {
+    slots_decide_the_block(block, written)
   }
 
   block
