@@ -139,3 +139,31 @@ pub proof fn a_changed_byte_is_refused(map: OccupancyMap, bytes: [u8], at: Size,
     envelope.a_changed_byte_breaks_the_seal(map.contents(), other.contents(), at, byte)
   }
 }
+
+// A claim can't make a call that edits, so the next two rules join a copy.
+fn OccupancyMap.joined(take self, other: OccupancyMap) -> OccupancyMap {
+  @join(other)
+  self
+}
+
+pub proof fn joining_again_changes_nothing(a: OccupancyMap, b: OccupancyMap) {
+  require a.cell_size == b.cell_size
+
+  claim a.joined(a) == a
+  claim a.joined(b).joined(b) == a.joined(b)
+
+  if a.joined(a) returns doubled { cells_decide_the_tree(doubled.tree, a.tree) }
+  if a.joined(b) returns once and once.joined(b) returns twice {
+    cells_decide_the_tree(once.tree, twice.tree)
+  }
+}
+
+pub proof fn either_order_joins_alike(a: OccupancyMap, b: OccupancyMap) {
+  require a.settings() == b.settings()
+
+  claim a.joined(b) == b.joined(a)
+
+  if a.joined(b) returns first and b.joined(a) returns second {
+    cells_decide_the_tree(first.tree, second.tree)
+  }
+}
