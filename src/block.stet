@@ -66,8 +66,4 @@ pub proof fn slots_decide_the_block(a: Block, b: Block) {
   require every slot: Slot { a.at(slot) == b.at(slot) }
 
   claim a == b
-
-  prove every slot in 0..block_volume { a.bytes[slot] == b.bytes[slot] } by {
-    prove a.at(slot) == b.at(slot)
-  }
 }

@@ -47,13 +47,5 @@ pub proof fn a_changed_byte_breaks_the_seal(contents: [u8], other: [u8], at: Int
   claim sealed(contents).with_item_at(at, byte) != sealed(other)
 
   spec end = sealed(contents).size - 4
-  spec front = sealed(contents)[..end]
-  if sealed(contents).with_item_at(at, byte) == sealed(other) {
-    if at < end {
-      prove sealed(other)[..end] == front.with_item_at(at, byte)
-      crc.crc32_shows_change(0, front, at, byte)
-    } else {
-      prove sealed(other)[..end] == front
-    }
-  }
+  if at < end { crc.crc32_shows_change(0, sealed(contents)[..end], at, byte) }
 }

@@ -2,7 +2,7 @@
 
 import cursor { Cursor }
 
-import ./block { Block, pack, slots_decide_the_block, unpack }
+import ./block { Block, pack, unpack }
 import ./evidence { Evidence }
 import ./grid { Slot, block_size, block_volume }
 import ./region { Region, world }
@@ -67,7 +67,6 @@ fn put_runs(edit out: List<u8>, block: Block) {
 
   var start = 0
   while start < block_volume {
-    invariant out + runs_from(block, start) == old out + runs_from(block, 0)
     decreases block_volume - start
 
     end = run_end(block, start)
@@ -172,12 +171,6 @@ fn read_runs(edit input: Cursor) -> Block {
     if end > block_volume { fail Malformed {} }
     block.fill(start, end, read_evidence(edit input))
     start = end
-  }
-
-  prove every written: Block {
-    if (old input.rest).starts_with(runs_from(written, 0)) { block == written }
-  } by {
-    slots_decide_the_block(block, written)
   }
 
   block

@@ -19,8 +19,6 @@ proof fn cells_decide_the_node(a: Node, b: Node, region: Region) {
   claim a == b
   decreases region.size
 
-  prove a.holds(region, region.low) == b.holds(region, region.low)
-
   if region.size == block_size {
     prove every slot: Slot {
       a.holds(region, region.cell_at(slot)) == b.holds(region, region.cell_at(slot))
