@@ -3,6 +3,7 @@
 
 #include <chrono>
 #include <cstdio>
+#include <ctime>
 
 #include "check.hpp"
 #include "warehouse.hpp"
@@ -26,26 +27,34 @@ static long peak_megabytes() {
   return usage.ru_maxrss / 1024;
 }
 
+// This counts the processor's time, which a busy machine doesn't add to.
+template <class Work>
+static void within_a_second(const char *job, Work work) {
+  const std::clock_t start = std::clock();
+  work();
+  const double seconds = double(std::clock() - start) / CLOCKS_PER_SEC;
+  std::printf("%.0f ms to %s\n", 1000 * seconds, job);
+  CHECK(seconds < 1);
+}
+
 static void save_load_and_join(const octree::OccupancyMap &map) {
   std::vector<std::uint8_t> saved;
-  const double saving = milliseconds([&] { saved = map.save(); });
-  std::printf("%.0f ms to save it, in %zu bytes\n", saving, saved.size());
+  within_a_second("save it", [&] { saved = map.save(); });
+  std::printf("%zu bytes saved\n", saved.size());
   CHECK(saved.size() <= 10'000'000);
 
   octree::OccupancyMap loaded;
-  std::printf("%.0f ms to load it\n",
-              milliseconds([&] { loaded = octree::OccupancyMap::load(saved); }));
+  within_a_second("load it", [&] { loaded = octree::OccupancyMap::load(saved); });
   CHECK(loaded.save() == saved);
 
   // This cuts through the map on all six sides.
   const Point low{350, -19'750, 150}, high{99'650, 19'750, 7'750};
-  std::printf("%.0f ms to save most of it as a part\n",
-              milliseconds([&] { saved = map.save_part(low, high); }));
+  within_a_second("save most of it as a part", [&] { saved = map.save_part(low, high); });
   auto part = octree::OccupancyMap::load(saved);
   CHECK(part.occupied_cells(everywhere_low, everywhere_high).size() ==
         map.occupied_cells(low, high).size());
 
-  std::printf("%.0f ms to join the whole into that part\n", milliseconds([&] { part.join(map); }));
+  within_a_second("join the whole into that part", [&] { part.join(map); });
   CHECK(part.save() == map.save());
 }
 
