@@ -5,6 +5,9 @@
   just the box's cells, and that map needs a block for every 8 x 8 cells of a face that runs through known
   space. So such a part is itself vast, and making it can run out of memory. The ticket gives no limit, so
   nothing is refused, and README.md warns of it.
+- **Does a C caller need to join a map with itself?** The generated C interface aborts if one handle is both
+  edited and read. The C++ wrapper skips that call, and README.md and octree.h tell C callers to. A join that
+  returned a new map would allow it, but would copy the whole map each time.
 
 ## Rules that must always hold
 1. Space that no ray has touched is never reported as clear, nor mistaken for it by a plain comparison

@@ -2,7 +2,8 @@
 
 A sparse 3D map for C++ programs, which turns laser scans into free, occupied and unknown space.
 Your program keeps the driver and the viewer. It passes in where the sensor was and the points that it
-measured, and asks whether a box or a line is clear, and where the unexplored space begins.
+measured, and asks whether a box or a line is clear, and where the unexplored space begins. A map can
+be saved as bytes, loaded again, and joined with another.
 
 ## Build it and run the demo
 
@@ -73,13 +74,61 @@ same scan hits, even the sensor's own. A cell that's occupied only from earlier 
 so an obstacle that has left an open hall still clears. **A false ray that meets no hit of its own scan
 still clears space, so the driver must still drop invalid points.**
 
-Several threads can query one map, but not during `add_scan`. A stack of 1 MB is enough for any call,
-and 128 KB isn't. Running out of stack or memory aborts the process. NOTES.md has the finer rules, and
-dist/c/octree.h is the plain C interface.
+Several threads can query or save one map, or join it into maps of their own, but not during its `add_scan`
+or `join`. A stack of 1 MB is enough for any call, and 128 KB isn't. Running out of stack or memory aborts
+the process. NOTES.md has the finer rules, and dist/c/octree.h is the plain C interface.
 
 The two headers can be included in either order. But octree.h hides its types if it comes first, and g++
 then warns about any class of yours that has a `Point` or `Settings` field. To avoid that, include
 occupancy_map.hpp first, or compile with `-DSTET_HIDES_NOTHING`.
+
+## Save, load and join
+
+```cpp
+#include <cstdio>
+#include <fstream>
+#include <iterator>
+
+#include "occupancy_map.hpp"
+
+int main() {
+  octree::OccupancyMap hall;
+  hall.add_scan({0, 0, 1000}, {{5000, 0, 1000}});
+
+  const std::vector<std::uint8_t> saved = hall.save();
+  std::ofstream out("hall.map", std::ios::binary);
+  out.write(reinterpret_cast<const char *>(saved.data()), saved.size());
+  out.close();
+  if (!out) return 1;
+
+  // Another robot, whose positions are in the same frame.
+  octree::OccupancyMap map;
+  map.add_scan({0, 0, 1000}, {{9000, 0, 1000}});
+
+  std::ifstream in("hall.map", std::ios::binary);
+  if (!in) return 1;
+  const std::vector<std::uint8_t> bytes(std::istreambuf_iterator<char>(in), {});
+  try {
+    map.join(octree::OccupancyMap::load(bytes));
+  } catch (const std::exception &error) {  // A LoadError, or cells of another size.
+    std::puts(error.what());
+    return 1;
+  }
+
+  if (auto obstacle = map.first_obstacle({0, 0, 1000}, {9000, 0, 1000})) {
+    std::printf("stop at x = %d\n", obstacle->center.x);  // stop at x = 5050
+  }
+}
+```
+
+Two maps with the same settings and the same evidence in each cell give the same bytes, on any machine.
+Loading refuses all bytes that saving couldn't give. The checksum only shows damage, and anyone can make
+valid bytes that call any space free, so load maps only from a source that you trust.
+
+In a join, a cell that only one map knows takes that evidence, and one that both know takes the higher. So
+an obstacle in either map stays until later scans clear it. The map keeps its own settings, and evidence
+past its bounds becomes the nearer bound. Joining a map with itself changes nothing. **In C, skip that call,**
+since passing one handle as both maps aborts the process.
 
 ## Limits
 
@@ -96,6 +145,18 @@ Besides a false reading, these can leave a cell free with something in it:
 A line stops at unknown space, and no query looks through it. `first_obstacle` returns nothing for a clear
 line, so a `std::optional<Obstacle>` that you haven't filled in reads as clear. Start one from `Obstacle{}`.
 
+**A few valid bytes can describe a vast region,** and 42 are enough for all of space. Saving, loading and
+joining take a merged cube whole, and `box_state` and `evidence_at` stay quick. These calls don't, so on
+such a map, keep their boxes and lines to the size of your site:
+
+- **`frontier` and `occupied_cells`** go through all the known cells in the box, even if the list turns out
+  empty. A billion cells take about a second and 100 MB, besides the list. A vast region has too many to
+  list, and trying runs out of memory.
+- **`first_obstacle`** goes through each free cell on the line, and a billion take about 3 s.
+- **`save_part`** has to divide a merged cube wherever a face of the box cuts it. A box of 1,000 cells on
+  each edge, inside such a cube, takes 0.2 s and 70 MB, and saves to 9.5 MB. Those grow with the faces' area,
+  until memory runs out.
+
 ## Speed and memory
 
 hosts/cpp/full_size.cpp maps a 100 x 40 x 8 m warehouse in 10 cm cells, from 50 scans of 131,072
@@ -104,6 +165,13 @@ points each. On one core, that takes about:
 | The map | A scan | A box of 1 x 1 x 2 m | A line of 100 m | The whole frontier |
 |-|-|-|-|-|
 | 46 MB | 85 ms | 3 µs | 10 µs | 0.3 s |
+
+| Its bytes | Saving it | Saving most of it as a part | Loading it | Joining it |
+|-|-|-|-|-|
+| 8.2 MB | 70 ms | 75 ms | 160 ms | 75 ms |
+
+Loading takes time and memory in proportion to the number of bytes. The densest bytes take about
+0.35 s and 105 MB for each megabyte, so limit the size of what you accept.
 
 A scan costs most when its rays go the whole range in every direction. With the defaults, that's 0.8 s
 and 250 MB, and listing the whole frontier afterward takes another 1 GB. A scan's memory grows with the
@@ -125,8 +193,8 @@ cube, whose cells all have the same evidence is merged into one value.
 These hold for every map and input. The claims are in octree.stet and laws.stet, those about a line's
 cells in src/line_proofs.stet, and the one that cubes do merge in src/tree.stet.
 
-- A new map is all unknown, and a cell only becomes free in a scan with a ray that touches it, if
-  only at an edge or a corner.
+- A new map is all unknown, and a scan only makes a cell free with a ray that touches it, if only at an
+  edge or a corner.
 - A scan updates each cell once: as a hit if a point in range is in it, or else as a pass if it's in range
   and any ray gets to it. It changes no other cell, and evidence stays within its bounds.
 - Every point no farther than the range from the sensor is a hit, and the count that a scan returns is
@@ -144,15 +212,27 @@ cells in src/line_proofs.stet, and the one that cubes do merge in src/tree.stet.
 - A point that stands for a cell, in a list or an obstacle, is that cell's center, as NOTES.md defines it.
 - Merging changes no cell's evidence. Two maps with the same cell size and the same state in each cell
   give the very same box states, obstacles and lists, whichever cubes they have merged.
-- After a scan, nothing is left to merge: no block has the same evidence in all of its cells, and no cube
-  is split into eight equal uniform parts.
+- After a scan, a load or a join, nothing is left to merge: no block has the same evidence in all of its
+  cells, and no cube is split into eight equal uniform parts.
+- A saved map loads back as an equal map, with the same settings. Two maps with the same settings and the
+  same evidence at each position save to the same bytes.
+- A saved map's bytes are refused if they're cut short, added to at the end, or changed in any one byte.
+  Any map that loads has valid settings, evidence within its bounds, and no known cell past the last
+  position. That saving it gives the very same bytes is checked on every load.
+- A saved part has the bytes of the map that has the same settings and only the box's cells. Two maps that
+  differ only outside the box give the same part.
+- A join gives each cell the evidence that's described above, and changes no setting. Afterward, a cell is
+  occupied exactly when it was in either map, and free exactly when one had it free and neither had it
+  occupied. A join is refused exactly when the cell sizes differ, and then nothing changes.
+- Joining the same map again, or a map with its own copy, changes nothing. With equal settings, either order
+  gives the same map.
 - Every call ends, no index or arithmetic can panic, and no recursion goes deeper than the tree.
 
 ## Where the proofs stop
 
 - They're about the evidence, and a free cell can still have something in it, as Limits says above.
-- They don't limit a call's time or memory. A scan with a long range or small cells can still take very
-  long, or run out of memory.
+- They don't limit a call's time or memory. A scan with a long range or small cells, or a query of a vast
+  region, can still take very long, or run out of memory.
 - They end at the exported functions, and don't cover the generated C interface or the C++ wrapper.
 - They can't know how much stack your thread has. A release works out the most that a call can need, and
   puts it in octree.h as `octree_stet_deepest_stack`, now 160 KB. Each recursion checks what's left at run
@@ -162,14 +242,18 @@ cells in src/line_proofs.stet, and the one that cubes do merge in src/tree.stet.
 
 test/hosts.sh tests these on a release of the library:
 
-- The C++ wrapper, with its header before or after octree.h, and queries from several threads.
+- The C++ wrapper, with its header before or after octree.h, and queries, saves and joins from several
+  threads. That includes joining a map with itself.
 - That a zeroed state is unknown and an unknown cell's evidence reads as 0, in C and C++, and that
   comparing the answer of `evidence_at` with a number doesn't compile in C++.
 - That every call runs on a thread with a stack of 1 MB, at the tree's full depth, and that the release's
   own figure is under that.
 - The full-size run, which includes 36 scans of a hall with false far readings. It prints its times and
-  memory, and sets no limit on them.
+  memory. The warehouse has to save to at most 10 MB, and be saved, loaded or joined in under a second.
 
 Every query is also compared with a plain grid that merges nothing (src/model.tests), on generated scans.
 octree.tests does that near the origin. extremes.tests does it across the 32-bit range and at its ends,
 with cells of up to a kilometer and weights of up to 127.
+
+That the bytes are as FORMAT.md says is tested against that grid's own writer. saving.tests has which of the
+three reasons a refusal gives, and it and joining.tests check that vast cubes are taken whole.
