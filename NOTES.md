@@ -1,13 +1,11 @@
 # Notes
 
 ## Open questions
-- **Should `save_part` refuse a box that cuts through a vast merged cube?** The part has to be the map of
-  just the box's cells, and that map needs a block for every 8 x 8 cells of a face that runs through known
-  space. So such a part is itself vast, and making it can run out of memory. The ticket gives no limit, so
-  nothing is refused, and README.md warns of it.
-- **Does a C caller need to join a map with itself?** The generated C interface aborts if one handle is both
-  edited and read. The C++ wrapper skips that call, and README.md and octree.h tell C callers to. A join that
-  returned a new map would allow it, but would copy the whole map each time.
+- **Should clearing a box also free its unknown cells?** The ticket says that the box's cells become free,
+  but it doesn't name rule 1, and none of its cases has an unknown cell in the box. So rule 1 is kept, and
+  those cells stay unknown. A bay whose pallet hid some cells is then `unknown` after it's cleared, and a line
+  stops there until a ray has crossed them. Freeing them would need an exception to rule 1, and a box that
+  was dragged too far would then open up space that nobody has seen, such as the inside of a rack.
 
 ## Rules that must always hold
 1. Space that no ray has touched is never reported as clear, nor mistaken for it by a plain comparison
@@ -30,11 +28,16 @@
 13. A join never loses an obstacle, and a cell is free afterward only if one map had it free and neither
     had it occupied.
 14. A saved part says nothing about any cell outside its box.
+15. After a box is cleared, none of its cells is occupied.
+16. Clearing changes no cell outside the box, and no setting.
+17. Clearing the same box again changes nothing.
 
 ## Other rules
 - A cell is occupied if its evidence is 0 or more. A cell that a ray has touched never becomes unknown again.
 - A point on the face between two cells belongs to the higher one, and a box includes its own faces.
   Its two corners can be given in any order.
+- Clearing a box gives its occupied cells the evidence -1. Its free cells keep their evidence, and its
+  unknown cells stay unknown.
 - A line that meets an edge or a corner of a cell exactly goes round it through a cell that it touches
   there, so it can't slip through a diagonal wall. The same goes for a scan's rays, so that cell can
   become free with no part of the ray inside it.
