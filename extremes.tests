@@ -177,6 +177,22 @@ test "maps with any weights join as the model's do" (
   trial.compare_everything()
 }
 
+test "boxes that are cleared between scans give the model's answers" (
+  size: CellSize,
+  weights: Weights,
+  seed: u64,
+) {
+  var trial = Trial(settings_for(size, 20 * size, weights), point(most, least, 0), seed)
+  for _ in 0..2 {
+    trial.add_rays()
+    (a, b) = (trial.any_point(), trial.any_point())
+    trial.map.clear_box(a, b)
+    trial.grid.clear_box(a, b)
+  }
+
+  trial.compare_everything()
+}
+
 test "the longest rays in the largest cells give the model's answers" {
   size: CellSize = each(999_999, 1_000_000)
   sensor = each(point(least, most, least), point(0, 0, 0))

@@ -4,9 +4,9 @@ import ./octree { OccupancyMap, Settings, default_settings }
 import ./saving { at, evidence, least, map_a, most, new_map, scanned, whole_world }
 import ./src/model { point }
 
-fn map_b() -> OccupancyMap { scanned(3050, 3) }
+pub fn map_b() -> OccupancyMap { scanned(3050, 3) }
 
-fn joined(take map: OccupancyMap, other: OccupancyMap) -> OccupancyMap {
+pub fn joined(take map: OccupancyMap, other: OccupancyMap) -> OccupancyMap {
   map.join(other)
   map
 }

@@ -331,6 +331,13 @@ export fn OccupancyMap.join(edit self, other: OccupancyMap) fails JoinError {
   @tree.join(other.tree, @weights)
 }
 
+// Makes the box's occupied cells free, with evidence -1. Its free cells keep their evidence, and
+// its unknown cells stay unknown. A merged cube that's occupied is divided wherever a face of the
+// box cuts it, however vast the cube is.
+export fn OccupancyMap.clear_box(edit self, corner: Point, opposite: Point) {
+  @tree.clear(@box(corner, opposite))
+}
+
 // Whether each point is a cell's center, none is repeated, and they're in the one fixed order.
 spec fn OccupancyMap.are_ordered_centers(self, points: [Point]) -> Bool {
   order.is_ordered(points.map(point => cell_of(point, @cell_size)))

@@ -374,6 +374,16 @@ test "a joined map is the model's" (first: History, second: History) {
   expect map.save() == grid.save()
 }
 
+test "a cleared map is the model's" (history: History, a: Near, b: Near, c: Corner, d: Corner) {
+  var (map, grid) = history.play()
+  boxes = [(a.point(), b.point()), (c.point(grid.size), d.point(grid.size)), (least, most)]
+  for (from, to) in boxes {
+    map.clear_box(from, to)
+    grid.clear_box(from, to)
+    expect map.save() == grid.save()
+  }
+}
+
 test "merging changes no list, or its order" {
   merged = cleared_room()
 

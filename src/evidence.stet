@@ -86,3 +86,9 @@ pub inline fn Weights.joined(self, ours: Evidence?, theirs: Evidence?) -> Eviden
   bounded = total.clamp(@lowest, @highest)
   if ours is some(own) and own > bounded { own } else { bounded }
 }
+
+// Returns a cell's evidence after an operator clears it. An obstacle becomes only just free, so
+// that any hit blocks it again. An unknown cell stays unknown, since no ray has touched it.
+pub inline fn cleared(before: Evidence?) -> Evidence? {
+  if state_of(before) == :occupied { -1 } else { before }
+}

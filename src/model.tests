@@ -245,6 +245,12 @@ pub fn Grid.join(edit self, other: Grid) {
   }
 }
 
+pub fn Grid.clear_box(edit self, a: Point, b: Point) {
+  for inside in @known_cells(a, b) {
+    if @state(inside) != :free { @evidence[inside] = -1 }
+  }
+}
+
 pub fn Grid.cropped(self, a: Point, b: Point) -> Grid {
   var inside = Grid { ..self, evidence: Map() }
   for at in @known_cells(a, b) {

@@ -1,10 +1,10 @@
 // The tree of cubes that holds the evidence. A cube whose cells all have the same evidence is
 // merged into one node, from the size of a block upward.
 
-part tree_join, tree_part, tree_proofs
+part tree_clear, tree_join, tree_part, tree_proofs
 
 import ./block { Block, slots_decide_the_block }
-import ./evidence { Evidence, State, Weights, state_of }
+import ./evidence { Evidence, State, Weights, cleared, state_of }
 import ./grid { Cell, CellBox, Slot, block_size, block_volume, corner_of, slot_of }
 import ./region { Octant, Region, world }
 import ./scan { Marks, Scan }
