@@ -29,10 +29,15 @@ static long peak_megabytes() {
 
 // This counts the processor's time, which a busy machine doesn't add to.
 template <class Work>
-static void within_a_second(const char *job, Work work) {
+static double processor_seconds(Work work) {
   const std::clock_t start = std::clock();
   work();
-  const double seconds = double(std::clock() - start) / CLOCKS_PER_SEC;
+  return double(std::clock() - start) / CLOCKS_PER_SEC;
+}
+
+template <class Work>
+static void within_a_second(const char *job, Work work) {
+  const double seconds = processor_seconds(work);
   std::printf("%.0f ms to %s\n", 1000 * seconds, job);
   CHECK(seconds < 1);
 }
@@ -56,6 +61,38 @@ static void save_load_and_join(const octree::OccupancyMap &map) {
 
   within_a_second("join the whole into that part", [&] { part.join(map); });
   CHECK(part.save() == map.save());
+}
+
+// Puts pallets of 1.2 x 1 x 1.5 m along the aisle, one at a time, and scans and clears each.
+static void clear_pallets(octree::OccupancyMap &map, const warehouse::Building &building) {
+  const int pallets = 30;
+  double seconds = 0;
+  for (int i = 0; i < pallets; i++) {
+    const Point low{6'030 + 3'000 * i, -470, 130}, high{low.x + 1'200, 530, 1'630};
+    const auto exact = [](Point p) { return warehouse::Vector{1.0 * p.x, 1.0 * p.y, 1.0 * p.z}; };
+    auto blocked = building;
+    blocked.racks.push_back({exact(low), exact(high)});
+    const Point sensor{low.x - 5'000, 30, 1'530};
+    map.add_scan(sensor, blocked.scan(sensor, 16, 1024, 30));
+    CHECK(map.box_state(low, high) == State::occupied);
+
+    seconds += processor_seconds([&] { map.clear_box(low, high); });
+    CHECK(map.box_state(low, high) == State::free);
+  }
+  std::printf("%.0f us to clear a pallet's box\n", 1e6 * seconds / pallets);
+  CHECK(seconds / pallets < 0.001);
+}
+
+static void clear_the_warehouse(octree::OccupancyMap &map) {
+  // This cuts through the map on all six sides.
+  const Point low{350, -19'750, 150}, high{99'650, 19'750, 7'750};
+  const auto count_all = [&] { return map.occupied_cells(everywhere_low, everywhere_high).size(); };
+  const std::size_t outside = count_all() - map.occupied_cells(low, high).size();
+  within_a_second("clear most of it", [&] { map.clear_box(low, high); });
+  CHECK(map.box_state(low, high) == State::unknown && count_all() == outside);
+
+  within_a_second("clear all of space", [&] { map.clear_box(everywhere_low, everywhere_high); });
+  CHECK(map.box_state(everywhere_low, everywhere_high) == State::unknown);
 }
 
 static void map_a_warehouse() {
@@ -118,6 +155,9 @@ static void map_a_warehouse() {
   std::printf("%.0f ms for the whole frontier, of %zu cells\n", listing, frontier.size());
   CHECK(!frontier.empty());
   for (Point cell : frontier) CHECK(map.box_state(cell, cell) == State::free);
+
+  clear_pallets(map, building);
+  clear_the_warehouse(map);
 }
 
 // One beam in 1,000 also gives a false reading, from far behind what it hit.

@@ -81,8 +81,8 @@ class LoadError : public std::runtime_error {
 
 inline Settings default_settings() { return octree_default_settings(); }
 
-// Several threads may call the const methods at once, but not while another is in add_scan or join.
-// A map that has been moved from can only be assigned to or destroyed.
+// Several threads may call the const methods at once, but not while another is in add_scan, join
+// or clear_box. A map that has been moved from can only be assigned to or destroyed.
 class OccupancyMap {
  public:
   // Throws std::invalid_argument if a setting is out of range.
@@ -131,6 +131,11 @@ class OccupancyMap {
     if (joined.kind != octree_NothingOrJoinError_ok) {
       throw std::invalid_argument("the maps' cell sizes differ");
     }
+  }
+
+  // Frees the box's occupied cells. Its unknown cells stay unknown.
+  void clear_box(Point corner, Point opposite) {
+    octree_OccupancyMap_clear_box(map_.get(), &corner, &opposite);
   }
 
   Evidence evidence_at(Point point) const {

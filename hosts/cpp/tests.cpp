@@ -255,6 +255,19 @@ static void maps_can_be_joined() {
   }
 }
 
+static void a_box_can_be_cleared() {
+  auto map = scanned(2050, 1);
+  map.join(scanned(3050, 3));
+  map.clear_box({2199, 199, 99}, {1900, 0, 0});
+  CHECK(is_known_as(map.evidence_at({2050, 50, 50}), -1));
+  CHECK(is_known_as(map.evidence_at({2150, 50, 50}), -3));
+  CHECK(is_unknown(map.evidence_at({2050, 150, 50})));
+  CHECK(same(map.first_obstacle({50, 50, 50}, {4000, 50, 50}).value().center, {3050, 50, 50}));
+
+  map.join(scanned(2050, 1));
+  CHECK(is_known_as(map.evidence_at({2050, 50, 50}), 3));
+}
+
 static void several_threads_can_read_one_map() {
   OccupancyMap map;
   map.add_scan({0, 0, 0}, {{900, 0, 0}});
@@ -314,6 +327,9 @@ static void make_every_call(int low) {
   CHECK(is_unknown(part.evidence_at(first)) && is_known_as(part.evidence_at(last), 2));
   part.join(map);
   CHECK(part.save() == map.save());
+
+  map.clear_box(last, last);
+  CHECK(map.box_state(first, last) == State::free);
 }
 
 static void every_call_fits_the_promised_stack() {
@@ -350,6 +366,7 @@ int main() {
   bad_bytes_throw_their_reason();
   changed_bytes_are_refused_or_are_another_map();
   maps_can_be_joined();
+  a_box_can_be_cleared();
   several_threads_can_read_one_map();
   a_map_can_be_moved();
   every_call_fits_the_promised_stack();
