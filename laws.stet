@@ -2,8 +2,8 @@
 
 part of octree
 
-// Whether rays have cleared the space at a point. The next two rules use only this, the calls and
-// millimeters, so they can't share a mistake with the grid or the tree.
+// Whether the space at a point is known to be clear. The next two rules use only this, the calls
+// and millimeters, so they can't share a mistake with the grid or the tree.
 spec fn OccupancyMap.is_cleared(self, point: Point) -> Bool {
   @evidence_at(point) is some(total) and total < 0
 }
@@ -166,4 +166,38 @@ pub proof fn either_order_joins_alike(a: OccupancyMap, b: OccupancyMap) {
   if a.joined(b) returns first and b.joined(a) returns second {
     cells_decide_the_tree(first.tree, second.tree)
   }
+}
+
+// The next two rules clear a copy, for the same reason.
+fn OccupancyMap.cleared(take self, corner: Point, opposite: Point) -> OccupancyMap {
+  @clear_box(corner, opposite)
+  self
+}
+
+pub proof fn clearing_again_changes_nothing(map: OccupancyMap, a: Point, b: Point) {
+  claim map.cleared(a, b).cleared(a, b) == map.cleared(a, b)
+
+  if map.cleared(a, b) returns once and once.cleared(a, b) returns twice {
+    cells_decide_the_tree(once.tree, twice.tree)
+  }
+}
+
+// Whatever the weights, a pallet that was cleared by mistake is back after one scan that hits it.
+pub proof fn one_hit_blocks_a_cleared_obstacle(
+  map: OccupancyMap,
+  a: Point,
+  b: Point,
+  sensor: Point,
+  points: [Point],
+  cell: Cell,
+) {
+  require map.box_has(a, b, cell), map.tree.state(cell) == :occupied
+  require Sensor { position: sensor, range: map.range }.hits(points, map.cell_size, cell)
+
+  claim map.cleared(a, b).scanned(sensor, points).tree.state(cell) == :occupied
+}
+
+fn OccupancyMap.scanned(take self, sensor: Point, points: [Point]) -> OccupancyMap {
+  _ = @add_scan(sensor, points)
+  self
 }

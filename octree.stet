@@ -335,6 +335,18 @@ export fn OccupancyMap.join(edit self, other: OccupancyMap) fails JoinError {
 // its unknown cells stay unknown. A merged cube that's occupied is divided wherever a face of the
 // box cuts it, however vast the cube is.
 export fn OccupancyMap.clear_box(edit self, corner: Point, opposite: Point) {
+  claim @cell_size == old @cell_size and @range == old @range and @weights == old @weights
+  claim every cell: Cell {
+    is_freed = @box_has(corner, opposite, cell) and (old @tree).state(cell) == :occupied
+    @tree.holds(cell) == if is_freed { -1 } else { (old @tree).holds(cell) }
+  }
+
+  // No obstacle is left in the box, and space that no ray has touched never becomes clear.
+  claim @box_state(corner, opposite) != :occupied
+  claim every point: Point {
+    (@evidence_at(point) is none) == ((old self).evidence_at(point) is none)
+  }
+
   @tree.clear(@box(corner, opposite))
 }
 
