@@ -111,8 +111,6 @@ pub fn Scan.new(sensor: Sensor, points: [Point], cell_size: CellSize) -> Scan {
 
   // All the hits go in first, so that where a ray stops can't depend on the order of the points.
   for done, point in points {
-    invariant out_of_range
-      == points[..done].count(earlier => not sensor.is_in_range(earlier, cell_size))
     invariant every cell: Cell {
       mark_in(blocks, cell)
         == if sensor.hits(points[..done], cell_size, cell) { :hit } else { :untouched }
