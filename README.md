@@ -3,7 +3,7 @@
 A sparse 3D map for C++ programs, which turns laser scans into free, occupied and unknown space.
 Your program keeps the driver and the viewer. It passes in where the sensor was and the points that it
 measured, and asks whether a box or a line is clear, and where the unexplored space begins. A map can
-be saved as bytes, loaded again, and joined with another.
+be saved as bytes, loaded again, and joined with another, and an operator can clear a box in it.
 
 ## Build it and run the demo
 
@@ -48,6 +48,7 @@ int main() {
 | `save_part(corner, opposite)` | The same for just the box's cells, with all else unknown |
 | `OccupancyMap::load(bytes)` | Makes the map that was saved, or throws `LoadError`, whose `reason()` is `not_a_map`, `unknown_version` or `damaged` |
 | `join(other)` | Brings in another map's evidence, or throws `std::invalid_argument` if the cell sizes differ |
+| `clear_box(corner, opposite)` | Makes the occupied cells in the box free, and leaves its unknown cells unknown |
 
 To ask whether a point is clear, write `box_state(point, point) == State::free`. The answer of
 `evidence_at` can't be compared with a number, so read its fields:
@@ -74,9 +75,9 @@ same scan hits, even the sensor's own. A cell that's occupied only from earlier 
 so an obstacle that has left an open hall still clears. **A false ray that meets no hit of its own scan
 still clears space, so the driver must still drop invalid points.**
 
-Several threads can query or save one map, or join it into maps of their own, but not during its `add_scan`
-or `join`. A stack of 1 MB is enough for any call, and 128 KB isn't. Running out of stack or memory aborts
-the process. NOTES.md has the finer rules, and dist/c/octree.h is the plain C interface.
+Several threads can query or save one map, or join it into maps of their own, but not during its `add_scan`,
+`join` or `clear_box`. A stack of 1 MB is enough for any call, and 128 KB isn't. Running out of stack or
+memory aborts the process. NOTES.md has the finer rules, and dist/c/octree.h is the plain C interface.
 
 The two headers can be included in either order. But octree.h hides its types if it comes first, and g++
 then warns about any class of yours that has a `Point` or `Settings` field. To avoid that, include
@@ -130,9 +131,32 @@ an obstacle in either map stays until later scans clear it. The map keeps its ow
 past its bounds becomes the nearer bound. Joining a map with itself changes nothing. **In C, skip that call,**
 since passing one handle as both maps aborts the process.
 
+## Clear a box
+
+A pallet that has been taken away stays on the map until enough rays pass through it. An operator who can
+see that it's gone can clear a box round it. As in the queries, the box includes its faces, and its corners
+can be any two positions, in any order.
+
+```cpp
+octree::OccupancyMap map;
+map.add_scan({50, 50, 50}, {{2050, 50, 50}});
+map.clear_box({1900, 0, 0}, {2199, 99, 99});
+std::printf("%d\n", map.evidence_at({2050, 50, 50}).value);     // -1, where the pallet was.
+std::printf("%d\n", map.evidence_at({2150, 50, 50}).is_known);  // 0, since no ray got behind it.
+```
+
+Each occupied cell in the box gets the evidence -1, so one hit blocks it again whatever the settings. A cell
+that's already free keeps its evidence. Any floor or rack that's in the box is cleared too.
+
+- **Unknown cells stay unknown,** since space that no ray has touched is never reported as clear. So if the
+  pallet always hid some cells, the box is `unknown` afterward, and a line stops at them. One passing ray is
+  enough to free each.
+- **Joining an older map can bring the obstacle back.** The map doesn't remember the box, and a join keeps
+  every obstacle that either map has. Clear the box in that map too, or again after the join.
+
 ## Limits
 
-Besides a false reading, these can leave a cell free with something in it:
+Besides a false reading or a box that was cleared by mistake, these can leave a cell free with something in it:
 
 - **Rays that graze a surface may clear it.** A hit wins only within its scan, so later rays through the
   empty part of a cell can clear a floor, a wall or a thin pole. In the warehouse below, where nothing
@@ -156,6 +180,10 @@ such a map, keep their boxes and lines to the size of your site:
 - **`save_part`** has to divide a merged cube wherever a face of the box cuts it. A box of 1,000 cells on
   each edge, inside such a cube, takes 0.2 s and 70 MB, and saves to 9.5 MB. Those grow with the faces' area,
   until memory runs out.
+- **`clear_box`** has to divide a merged cube that's occupied, wherever a face of the box cuts it. A box of
+  1,000 cells on each edge, inside such a cube, takes 0.1 s and adds 50 MB to the map, and one of 10,000 takes
+  15 s and 5 GB. No box is refused, so a larger one can run out of memory. A cube that's free, unknown or
+  wholly inside the box is taken whole.
 
 ## Speed and memory
 
@@ -169,6 +197,10 @@ points each. On one core, that takes about:
 | Its bytes | Saving it | Saving most of it as a part | Loading it | Joining it |
 |-|-|-|-|-|
 | 8.2 MB | 70 ms | 75 ms | 160 ms | 75 ms |
+
+| Clearing a pallet's box | Clearing all of it |
+|-|-|
+| 15 µs | 70 ms |
 
 Loading takes time and memory in proportion to the number of bytes. The densest bytes take about
 0.35 s and 105 MB for each megabyte, so limit the size of what you accept.
@@ -212,8 +244,8 @@ cells in src/line_proofs.stet, and the one that cubes do merge in src/tree.stet.
 - A point that stands for a cell, in a list or an obstacle, is that cell's center, as NOTES.md defines it.
 - Merging changes no cell's evidence. Two maps with the same cell size and the same state in each cell
   give the very same box states, obstacles and lists, whichever cubes they have merged.
-- After a scan, a load or a join, nothing is left to merge: no block has the same evidence in all of its
-  cells, and no cube is split into eight equal uniform parts.
+- After a scan, a load, a join or a clearing, nothing is left to merge: no block has the same evidence in
+  all of its cells, and no cube is split into eight equal uniform parts.
 - A saved map loads back as an equal map, with the same settings. Two maps with the same settings and the
   same evidence at each position save to the same bytes.
 - A saved map's bytes are refused if they're cut short, added to at the end, or changed in any one byte.
@@ -226,6 +258,10 @@ cells in src/line_proofs.stet, and the one that cubes do merge in src/tree.stet.
   occupied. A join is refused exactly when the cell sizes differ, and then nothing changes.
 - Joining the same map again, or a map with its own copy, changes nothing. With equal settings, either order
   gives the same map.
+- Clearing a box gives its occupied cells the evidence -1, and changes no other cell and no setting. So none
+  of its cells is occupied afterward, and all unknown space is still unknown.
+- Clearing the same box again changes nothing. With any settings, an obstacle that was just cleared is
+  occupied again after one scan that hits it.
 - Every call ends, no index or arithmetic can panic, and no recursion goes deeper than the tree.
 
 ## Where the proofs stop
@@ -250,10 +286,12 @@ test/hosts.sh tests these on a release of the library:
   own figure is under that.
 - The full-size run, which includes 36 scans of a hall with false far readings. It prints its times and
   memory. The warehouse has to save to at most 10 MB, and be saved, loaded or joined in under a second.
+  Clearing most or all of it has to take under a second too, and a pallet's box under a millisecond, on
+  average over 30.
 
 Every query is also compared with a plain grid that merges nothing (src/model.tests), on generated scans.
 octree.tests does that near the origin. extremes.tests does it across the 32-bit range and at its ends,
 with cells of up to a kilometer and weights of up to 127.
 
 That the bytes are as FORMAT.md says is tested against that grid's own writer. saving.tests has which of the
-three reasons a refusal gives, and it and joining.tests check that vast cubes are taken whole.
+three reasons a refusal gives, and it, joining.tests and clearing.tests check that vast cubes are taken whole.
