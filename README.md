@@ -160,8 +160,9 @@ Besides a false reading or a box that was cleared by mistake, these can leave a 
 
 - **Rays that graze a surface may clear it.** A hit wins only within its scan, so later rays through the
   empty part of a cell can clear a floor, a wall or a thin pole. In the warehouse below, where nothing
-  moves, about 1 in 1,000 of the cells that were hit end up free. A higher `max_evidence` or `hit_weight`
-  makes that take longer, and also keeps an obstacle longer after it has gone.
+  moves, from about 1 in 1,000 to 1 in 20 of the cells that were hit end up free, depending on where its
+  surfaces fall in their cells. With scans 10 cm apart and not 2 m, it can be 1 in 6. A higher
+  `max_evidence` or `hit_weight` makes that take longer, and also keeps an obstacle longer after it has gone.
 - **One hit blocks a cell by default, but not with all settings.** If `hit_weight + min_evidence` is
   negative, a cell can be free just after a hit. Such settings are accepted, since they filter noise.
 - **A ray that meets an edge or a corner exactly** clears the cell that it goes round by.
@@ -225,48 +226,71 @@ cube, whose cells all have the same evidence is merged into one value.
 These hold for every map and input. The claims are in octree.stet and laws.stet, those about a line's
 cells in src/line_proofs.stet, and the one that cubes do merge in src/tree.stet.
 
-- A new map is all unknown, and a scan only makes a cell free with a ray that touches it, if only at an
-  edge or a corner.
-- A scan updates each cell once: as a hit if a point in range is in it, or else as a pass if it's in range
-  and any ray gets to it. It changes no other cell, and evidence stays within its bounds.
-- Every point no farther than the range from the sensor is a hit, and the count that a scan returns is
-  of the points that aren't in range. With the default weights, each point in range is occupied after
-  its scan.
-- The ray of a point that's out of range changes nothing past a cell that the same scan hits, whatever
-  the order of the points. The ray of a point in range goes on through such cells.
-- A box is free exactly when all of its cells are, and occupied exactly when one of them is.
+**Scans**
+
+- A new map is all unknown. A scan frees a cell only if a ray touches it, if only at an edge or a corner.
+- A scan updates a cell at most once. The cell gains `hit_weight` if a point in range is in it. Otherwise, it
+  loses `pass_weight` if it's in range and a ray gets to it. Evidence stops at its bounds.
+- Every point no farther than the range from the sensor is a hit. A scan returns how many points were out
+  of range.
+- With the default weights and bounds, a cell is occupied right after a scan that hits it.
+- The ray of a point that's out of range stops at the first cell that the same scan hits, whatever the order
+  of the points. The ray of a point in range goes on through such cells, even if the reading is false.
+
+**Queries**
+
+- A box is free exactly when all of its cells are, and occupied exactly when any of them is.
 - A line is clear exactly when all the cells that it crosses are free. Otherwise, the answer is the first
-  that isn't. It crosses the cell of each of its points, even along a face, and none that it doesn't
-  touch. It has the same cells in both directions.
+  that isn't.
+- A line crosses the cell of each of its points, and no cell that it doesn't touch. It crosses the same cells
+  in both directions.
 - At every position in a free box or on a clear line, the cell is known, and its evidence is negative.
-- The two lists have exactly the cells that the table above says, once each, in an order that depends
-  only on where the cells are.
-- A point that stands for a cell, in a list or an obstacle, is that cell's center, as NOTES.md defines it.
-- Merging changes no cell's evidence. Two maps with the same cell size and the same state in each cell
-  give the very same box states, obstacles and lists, whichever cubes they have merged.
-- After a scan, a load, a join or a clearing, nothing is left to merge: no block has the same evidence in
-  all of its cells, and no cube is split into eight equal uniform parts.
-- A saved map loads back as an equal map, with the same settings. Two maps with the same settings and the
-  same evidence at each position save to the same bytes.
+- `occupied_cells` lists exactly the box's occupied cells, and `frontier` its free cells that share a face
+  with an unknown one. Each comes once, in an order that depends only on where the cells are.
+- A list or an obstacle gives each cell by its center, rounded as NOTES.md says.
+
+**Merging**
+
+- Merging changes no cell's evidence, and no query's answer.
+- After a scan, a load, a join or a clearing, each of the tree's cubes whose cells all have the same evidence
+  is merged. The smallest such cube is 8 cells on an edge.
+
+**Saving and loading**
+
+- A saved map loads back with the same settings and evidence. Two maps with the same settings and evidence
+  save to the same bytes.
 - A saved map's bytes are refused if they're cut short, added to at the end, or changed in any one byte.
-  Any map that loads has valid settings, evidence within its bounds, and no known cell past the last
-  position. That saving it gives the very same bytes is checked on every load.
-- A saved part has the bytes of the map that has the same settings and only the box's cells. Two maps that
-  differ only outside the box give the same part.
-- A join gives each cell the evidence that's described above, and changes no setting. Afterward, a cell is
-  occupied exactly when it was in either map, and free exactly when one had it free and neither had it
-  occupied. A join is refused exactly when the cell sizes differ, and then nothing changes.
-- Joining the same map again, or a map with its own copy, changes nothing. With equal settings, either order
-  gives the same map.
+- Any map that loads has valid settings and evidence within its bounds, and all of its cells beyond the
+  32-bit positions are unknown. That it would save to the very same bytes is checked on every load.
+- `save_part` saves the map's settings and the box's cells, and says nothing about any other cell.
+
+**Joining**
+
+- A cell gets the evidence of the one map that knows it, or the higher if both do, kept within this map's
+  bounds. No setting changes.
+- So a cell is occupied exactly when it was in either map, and free exactly when one had it free and neither
+  had it occupied.
+- A join is refused exactly when the cell sizes differ, and then nothing changes.
+- Joining the same map twice in a row is the same as joining it once. After a scan or a clearing, joining it
+  again can bring its obstacles back.
+- Joining a map with its own copy changes nothing. With equal settings, either order gives the same map.
+
+**Clearing**
+
 - Clearing a box gives its occupied cells the evidence -1, and changes no other cell and no setting. So none
   of its cells is occupied afterward, and all unknown space is still unknown.
-- Clearing the same box again changes nothing. With any settings, an obstacle that was just cleared is
-  occupied again after one scan that hits it.
-- Every call ends, no index or arithmetic can panic, and no recursion goes deeper than the tree.
+- Clearing the same box twice in a row is the same as clearing it once.
+- With any settings, a cleared obstacle is occupied again if the very next scan hits it. That doesn't cover
+  the box's cells that were already free, which keep their evidence.
+
+**Every call**
+
+- It ends, and no index or arithmetic in it can crash your program.
 
 ## Where the proofs stop
 
 - They're about the evidence, and a free cell can still have something in it, as Limits says above.
+- They can't show that a loaded map came from real scans. Its cells are free wherever its bytes say so.
 - They don't limit a call's time or memory. A scan with a long range or small cells, or a query of a vast
   region, can still take very long, or run out of memory.
 - They end at the exported functions, and don't cover the generated C interface or the C++ wrapper.
