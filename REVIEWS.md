@@ -44,3 +44,59 @@ sensor is at x = 50 unless given.
 
 Also seen, just as README.md warns: joining an older map brings a cleared obstacle back, a ray through an exact
 edge frees the cell that it goes round by, and the process aborts on a 128 KB stack or a self-join in C.
+
+## 2027-01-08, a second review, at 269f3eb
+
+**One bug found,** in what a C++ caller sees.
+
+### Bug: in C++20 and later, unknown space can compare as clearer than free space
+**Input.** Build this as README.md says, but with `-std=c++20` or `-std=c++23` (g++ 12.2):
+
+```cpp
+using octree::State;
+octree::OccupancyMap map;
+map.add_scan({50, 50, 50}, {{2050, 50, 50}});
+const State seen = map.box_state({50, 50, 50}, {1950, 50, 50});      // Free.
+const State hidden = map.box_state({3050, 50, 50}, {3950, 50, 50});  // Unknown, behind the wall.
+const std::optional<State> cached = hidden;
+```
+
+| Expression | Right answer | What it gave |
+|-|-|-|
+| `cached <= State::free` | false | true |
+| `std::min(std::pair(seen, 1), std::pair(hidden, 2))`, the better route | the free one | the unknown one |
+| `std::max` of the same two, a route's worst leg | the unknown one | the free one |
+| `(hidden <=> seen) < 0` | false | true |
+
+Tuples, arrays and vectors of states also put unknown before free. With `-std=c++17`, those and the first three
+rows are right. A bare `hidden <= seen` is right in all three standards, and `-Wall -Wextra` gives no warning.
+
+**Why.** README.md says "In C++, states compare as `free < unknown < occupied`", and NOTES.md's rule 1 says that
+untouched space is never mistaken for clear by a plain comparison. README.md's command has `-std=c++17`, but
+nothing refuses a later standard or warns of one. So a planner that's right today would choose the way behind
+the wall once its build moves to C++20.
+
+### What else was tried
+Everything ran from C++, against a release, and none of it showed a fault.
+
+- One fixed run of all the calls, on 300 random maps, gave the same answers and bytes in each case below. It had
+  null and empty inputs, unaligned bytes, and buffers that end at an unreadable page.
+  - With the library's code for older processors, and under Valgrind, which found no bad access or leak.
+  - Built at `-O0`, with LTO, statically, as C++23 and with TSan on the caller, and as a plugin.
+  - Before and after `main`, in a thread's destructor, with no file descriptors left, under constant signals,
+    on a main stack of 1 MB, and on fibers beside or inside a thread's stack.
+- Plugins loaded and unloaded 300 times while they edited their host's map, and four threads racing to make a
+  process's first scan, 3,000 times.
+- A save of 4.4 GB. It loaded, saved to the same size and checksum, and was refused with a byte changed past 4 GiB.
+- The full-size warehouse, cut into 496 parts off the grid and joined in random order. The bytes were the same.
+  Joining a part that was saved before its box was cleared also undid that clearing exactly.
+- 12,000 noisy 16-beam scans with 240 clearings, which stayed at 47 MB and 11 to 12 ms a scan. One scan of
+  8 million points took 3.2 s, and a million copies of a point gave the same map as one.
+
+### For the owner to decide
+1. **Clearing can free an obstacle that's up to a cell outside the box.** Scan (2099, 50, 50) from (50, 50, 50),
+   and clear from (1000, 0, 0) to (2000, 99, 99). The line to that point is then clear, though it's 99 mm outside
+   the box. The ticket asks for whole cells, but README.md warns only of a rack "that's in the box".
+2. **README.md's "a billion cells take about a second and 100 MB" doesn't hold for a thin box.** On a map that's
+   all free, in 1 mm cells, `occupied_cells` from (0, 0, 0) to (31622, 31622, 0) took 1.3 s and 718 MB. To
+   (999999999, 0, 0), it took 10 s and 5.7 GB. Each box has a billion cells, and nothing to list.
