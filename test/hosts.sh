@@ -15,6 +15,11 @@ compile() {
 compile tests
 dist/tests
 
+for standard in 17 20 23; do
+  compile state_order "-std=c++$standard"
+  dist/state_order
+done
+
 cc -O2 -Wall -Wextra -Werror -I dist/c hosts/c/tests.c dist/c/liboctree.a -pthread -o dist/c_tests
 dist/c_tests
 
