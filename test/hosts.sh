@@ -12,12 +12,11 @@ compile() {
     dist/c/liboctree.a -pthread -o "dist/$name"
 }
 
-compile tests
-dist/tests
-
 for standard in 17 20 23; do
-  compile state_order "-std=c++$standard"
-  dist/state_order
+  for caller in tests state_order; do
+    compile "$caller" "-std=c++$standard"
+    "dist/$caller"
+  done
 done
 
 cc -O2 -Wall -Wextra -Werror -I dist/c hosts/c/tests.c dist/c/liboctree.a -pthread -o dist/c_tests

@@ -44,6 +44,48 @@ static void a_planner_prefers_the_way_that_it_has_seen() {
 #endif
 }
 
+// Tries every comparison on every two states, as `left` and `right` hold them.
+template <class Left, class Right>
+static void check_order(Left left, Right right) {
+  const State best_first[] = {State::free, State::unknown, State::occupied};
+  for (int i = 0; i < 3; i++) {
+    for (int j = 0; j < 3; j++) {
+      const auto a = left(best_first[i]);
+      const auto b = right(best_first[j]);
+      CHECK((a == b) == (i == j) && (a != b) == (i != j));
+      CHECK((a < b) == (i < j) && (a <= b) == (i <= j));
+      CHECK((a > b) == (i > j) && (a >= b) == (i >= j));
+#if __cplusplus >= 202002L
+      CHECK((a <=> b) == (i <=> j));
+#endif
+    }
+  }
+}
+
+template <class Hold>
+static void check_order(Hold hold) {
+  check_order(hold, hold);
+}
+
+static void states_keep_their_order_however_they_are_held() {
+  const auto bare = [](State state) { return state; };
+  const auto optional = [](State state) { return std::optional(state); };
+  check_order(bare);
+  check_order(optional);
+  check_order(bare, optional);
+  check_order(optional, bare);
+  check_order([](State state) { return std::pair(state, 1); });
+  check_order([](State state) { return std::tuple(1.5, state); });
+  check_order([](State state) { return std::array{State::free, state}; });
+  check_order([](State state) { return std::vector(100, state); });
+  check_order([](State state) { return std::variant<int, State>(state); });
+  check_order([](State state) { return std::vector{std::pair(std::optional(state), 1)}; });
+#if __cplusplus >= 202002L
+  check_order([](State state) { return Route{state, 1}; });
+#endif
+}
+
 int main() {
+  states_keep_their_order_however_they_are_held();
   a_planner_prefers_the_way_that_it_has_seen();
 }
