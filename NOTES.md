@@ -31,6 +31,8 @@
 15. After a box is cleared, none of its cells is occupied.
 16. Clearing changes no cell outside the box, and no setting.
 17. Clearing the same box again changes nothing.
+18. In C++17, C++20 and C++23, unknown space never compares as clearer than free space, or as equally clear,
+    whether the states are bare, held in a standard type or compared three-way.
 
 ## Other rules
 - A cell is occupied if its evidence is 0 or more. A cell that a ray has touched never becomes unknown again.

@@ -62,8 +62,9 @@ if (evidence.is_known) {
 }
 ```
 
-A zeroed `State` or `Evidence` is unknown. In C++, states compare as `free < unknown < occupied`. In C
-they're plain numbers, with 0 for unknown, 1 for free and 2 for occupied, so test for
+A zeroed `State` or `Evidence` is unknown. In C++17, C++20 and C++23, states compare as
+`free < unknown < occupied`. That holds by `<=>` too, and in an optional, a pair, a tuple, an array, a vector
+or a variant. In C they're plain numbers, with 0 for unknown, 1 for free and 2 for occupied, so test for
 `== octree_State_free`.
 
 A point is in range, and so a hit, if it's no farther than the range from the sensor, or if its cell's
@@ -304,6 +305,7 @@ test/hosts.sh tests these on a release of the library:
 
 - The C++ wrapper, with its header before or after octree.h, and queries, saves and joins from several
   threads. That includes joining a map with itself.
+- The order of states, bare and in each of the holders above, as C++17, C++20 and C++23.
 - That a zeroed state is unknown and an unknown cell's evidence reads as 0, in C and C++, and that
   comparing the answer of `evidence_at` with a number doesn't compile in C++.
 - That every call runs on a thread with a stack of 1 MB, at the tree's full depth, and that the release's

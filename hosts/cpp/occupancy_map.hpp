@@ -1,4 +1,4 @@
-// A C++17 owner for the library's map. octree.h describes each call and each type.
+// An owner for the library's map, in C++17 or later. octree.h describes each call and each type.
 #pragma once
 
 #include <cstddef>
@@ -9,6 +9,10 @@
 #include <type_traits>
 #include <utility>
 #include <vector>
+
+#ifdef __cpp_impl_three_way_comparison
+#include <compare>
+#endif
 
 // Otherwise the C types are hidden, and g++ warns about each class that has one as a field.
 #ifndef STET_HIDES_NOTHING
@@ -40,6 +44,15 @@ constexpr bool operator<(State a, State b) {
 constexpr bool operator>(State a, State b) { return b < a; }
 constexpr bool operator<=(State a, State b) { return !(b < a); }
 constexpr bool operator>=(State a, State b) { return !(a < b); }
+
+#ifdef __cpp_impl_three_way_comparison
+// From C++20 on, std::optional, std::pair and the like compare what they hold by this. It can't
+// replace the four above, since an enum's built-in < would be chosen over it.
+constexpr std::strong_ordering operator<=>(State a, State b) {
+  if (a == b) return std::strong_ordering::equal;
+  return a < b ? std::strong_ordering::less : std::strong_ordering::greater;
+}
+#endif
 
 // A cell's evidence. It's not a std::optional, since an empty one is less than any number.
 struct Evidence {
