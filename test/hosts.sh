@@ -27,6 +27,9 @@ compile include_order -DHOLDS_C_TYPES -include octree.h -DSTET_HIDES_NOTHING
 compile include_order -include octree.h
 dist/include_order
 
+compile short_lists
+dist/short_lists
+
 compile full_size
 dist/full_size
 

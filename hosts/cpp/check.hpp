@@ -1,9 +1,15 @@
-// An assert that no build turns off.
+// What the C++ tests share.
 #pragma once
 
+#include <sys/resource.h>
+
+#include <cstdint>
 #include <cstdio>
 #include <cstdlib>
+#include <ctime>
+#include <vector>
 
+// An assert that no build turns off.
 #define CHECK(condition)                                                           \
   do {                                                                             \
     if (!(condition)) {                                                            \
@@ -11,3 +17,30 @@
       std::exit(1);                                                                \
     }                                                                              \
   } while (false)
+
+inline long peak_megabytes() {
+  rusage usage{};
+  getrusage(RUSAGE_SELF, &usage);
+  return usage.ru_maxrss / 1024;
+}
+
+// This counts the processor's time, which a busy machine doesn't add to.
+template <class Work>
+double processor_seconds(Work work) {
+  const std::clock_t start = std::clock();
+  work();
+  return double(std::clock() - start) / CLOCKS_PER_SEC;
+}
+
+using Bytes = std::vector<std::uint8_t>;
+
+// Replaces the last four bytes with the CRC-32 of the rest, worked out a bit at a time.
+inline void mend_checksum(Bytes &bytes) {
+  const std::size_t end = bytes.size() - 4;
+  std::uint32_t sum = 0xffffffff;
+  for (std::size_t i = 0; i < end; i++) {
+    sum ^= bytes[i];
+    for (int bit = 0; bit < 8; bit++) sum = (sum >> 1) ^ (sum & 1 ? 0xedb88320 : 0);
+  }
+  for (int i = 0; i < 4; i++) bytes[end + i] = std::uint8_t(~sum >> (8 * i));
+}

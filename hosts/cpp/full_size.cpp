@@ -1,9 +1,6 @@
 // Maps a 100 x 40 x 8 m warehouse with a 128-beam lidar, checks the result, and prints the times.
-#include <sys/resource.h>
-
 #include <chrono>
 #include <cstdio>
-#include <ctime>
 
 #include "check.hpp"
 #include "warehouse.hpp"
@@ -19,20 +16,6 @@ static double milliseconds(Work work) {
   const auto start = std::chrono::steady_clock::now();
   work();
   return std::chrono::duration<double, std::milli>(std::chrono::steady_clock::now() - start).count();
-}
-
-static long peak_megabytes() {
-  rusage usage{};
-  getrusage(RUSAGE_SELF, &usage);
-  return usage.ru_maxrss / 1024;
-}
-
-// This counts the processor's time, which a busy machine doesn't add to.
-template <class Work>
-static double processor_seconds(Work work) {
-  const std::clock_t start = std::clock();
-  work();
-  return double(std::clock() - start) / CLOCKS_PER_SEC;
 }
 
 template <class Work>

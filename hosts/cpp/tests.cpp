@@ -166,8 +166,6 @@ static void the_frontier_is_free_space_beside_unknown() {
   CHECK(cells.size() == 2 && same(cells[0], {50, 50, 50}) && same(cells[1], {150, 50, 50}));
 }
 
-using Bytes = std::vector<std::uint8_t>;
-
 static OccupancyMap scanned(int to, int times) {
   OccupancyMap map;
   for (int i = 0; i < times; i++) map.add_scan({50, 50, 50}, {{to, 50, 50}});
@@ -183,17 +181,6 @@ static void a_saved_map_loads_back() {
   CHECK(is_known_as(loaded.evidence_at({2050, 50, 50}), 6));
   CHECK(is_known_as(map.evidence_at({2050, 50, 50}), 3));
   CHECK(is_unknown(loaded.evidence_at({2150, 50, 50})));
-}
-
-// Replaces the last four bytes with the CRC-32 of the rest, worked out a bit at a time.
-static void mend_checksum(Bytes &bytes) {
-  const std::size_t end = bytes.size() - 4;
-  std::uint32_t sum = 0xffffffff;
-  for (std::size_t i = 0; i < end; i++) {
-    sum ^= bytes[i];
-    for (int bit = 0; bit < 8; bit++) sum = (sum >> 1) ^ (sum & 1 ? 0xedb88320 : 0);
-  }
-  for (int i = 0; i < 4; i++) bytes[end + i] = std::uint8_t(~sum >> (8 * i));
 }
 
 static bool is_refused(const Bytes &bytes, octree::LoadError::Reason reason, std::string message) {
