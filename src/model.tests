@@ -223,7 +223,7 @@ pub fn Grid.occupied_cells(self, a: Point, b: Point) -> List<Point> {
   @listed(@known_cells(a, b).filter(inside => @state(inside) == :occupied))
 }
 
-fn Grid.listed(self, cells: [Cell]) -> List<Point> {
+pub fn Grid.listed(self, cells: [Cell]) -> List<Point> {
   ranked = cells.map(at => ((block_rank(at), at.z, at.y, at.x), at))
   ranked.sorted_by(((rank, _)) => rank).map(((_, at)) => @center(at))
 }
@@ -280,7 +280,7 @@ pub fn with_checksum(bytes: [u8]) -> List<u8> { concat([bytes, crc.crc32(0, byte
 fn Grid.byte(self, of: Cell) -> u8 { u8.wrap(@evidence.get(of) else -128) }
 
 // `known` has the known cells of the cube.
-fn Grid.cube_bytes(self, known: [Cell], low: Cell, edge: Int) -> List<u8> {
+pub fn Grid.cube_bytes(self, known: [Cell], low: Cell, edge: Int) -> List<u8> {
   is_full = known.size == square(edge) * edge
   if known.is_empty() or (is_full and known.all(inside => @byte(inside) == @byte(low))) {
     return [0, @byte(low)]
