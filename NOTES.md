@@ -33,6 +33,9 @@
 17. Clearing the same box again changes nothing.
 18. In C++17, C++20 and C++23, unknown space never compares as clearer than free space, or as equally clear,
     whether the states are bare, held in a standard type or compared three-way.
+19. Each list gives exactly its cells, once each and in one fixed order, however cubes are merged.
+20. A list's time and memory may grow with the map's saved size and the list's length, but not with the size of
+    a merged cube. So on a map that saves to few bytes, a short list is quick and small, for any box.
 
 ## Other rules
 - A cell is occupied if its evidence is 0 or more. A cell that a ray has touched never becomes unknown again.

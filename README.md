@@ -171,13 +171,16 @@ Besides a false reading or a box that was cleared by mistake, these can leave a 
 A line stops at unknown space, and no query looks through it. `first_obstacle` returns nothing for a clear
 line, so a `std::optional<Obstacle>` that you haven't filled in reads as clear. Start one from `Obstacle{}`.
 
+**A list that's too long runs out of memory,** which aborts the process. `frontier` and `occupied_cells` need
+about 36 bytes for each cell that they list, so 100 million cells take 3.5 GB, and from 4 to 25 s. No box is
+refused. Their time and memory also grow with the map's saved size, by over a second for each megabyte of
+very dense bytes, but not with the size of a merged cube, whatever the box's shape.
+
 **A few valid bytes can describe a vast region,** and 42 are enough for all of space. Saving, loading and
-joining take a merged cube whole, and `box_state` and `evidence_at` stay quick. These calls don't, so on
+joining take a merged cube whole, and `box_state`, `evidence_at` and a short list stay quick. But such a
+region can have far too many cells to list, even on its frontier, and the calls below grow with it too. So on
 such a map, keep their boxes and lines to the size of your site:
 
-- **`frontier` and `occupied_cells`** go through all the known cells in the box, even if the list turns out
-  empty. A billion cells take about a second and 100 MB, besides the list. A vast region has too many to
-  list, and trying runs out of memory.
 - **`first_obstacle`** goes through each free cell on the line, and a billion take about 3 s.
 - **`save_part`** has to divide a merged cube wherever a face of the box cuts it. A box of 1,000 cells on
   each edge, inside such a cube, takes 0.2 s and 70 MB, and saves to 9.5 MB. Those grow with the faces' area,
@@ -292,8 +295,8 @@ cells in src/line_proofs.stet, and the one that cubes do merge in src/tree.stet.
 
 - They're about the evidence, and a free cell can still have something in it, as Limits says above.
 - They can't show that a loaded map came from real scans. Its cells are free wherever its bytes say so.
-- They don't limit a call's time or memory. A scan with a long range or small cells, or a query of a vast
-  region, can still take very long, or run out of memory.
+- They don't limit a call's time or memory. A scan with a long range or small cells, a long list, or the
+  other calls under Limits, can still take very long, or run out of memory.
 - They end at the exported functions, and don't cover the generated C interface or the C++ wrapper.
 - They can't know how much stack your thread has. A release works out the most that a call can need, and
   puts it in octree.h as `octree_stet_deepest_stack`, now 160 KB. Each recursion checks what's left at run
@@ -310,6 +313,7 @@ test/hosts.sh tests these on a release of the library:
   comparing the answer of `evidence_at` with a number doesn't compile in C++.
 - That every call runs on a thread with a stack of 1 MB, at the tree's full depth, and that the release's
   own figure is under that.
+- That short lists from vast boxes, on maps of a few bytes, take under a second and under 100 MB.
 - The full-size run, which includes 36 scans of a hall with false far readings. It prints its times and
   memory. The warehouse has to save to at most 10 MB, and be saved, loaded or joined in under a second.
   Clearing most or all of it has to take under a second too, and a pallet's box under a millisecond, on
@@ -317,7 +321,8 @@ test/hosts.sh tests these on a release of the library:
 
 Every query is also compared with a plain grid that merges nothing (src/model.tests), on generated scans.
 octree.tests does that near the origin. extremes.tests does it across the 32-bit range and at its ends,
-with cells of up to a kilometer and weights of up to 127.
+with cells of up to a kilometer and weights of up to 127. listing.tests draws maps with merged cubes of
+every size and boxes of every shape, and compares their short lists with a model made of boxes.
 
 That the bytes are as FORMAT.md says is tested against that grid's own writer. saving.tests has which of the
 three reasons a refusal gives, and it, joining.tests and clearing.tests check that vast cubes are taken whole.

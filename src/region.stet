@@ -55,6 +55,15 @@ pub fn Region.octant_of(self, cell: Cell) -> Octant {
   Int(cell.x >= @low.x + half) + 2 * Int(cell.y >= @low.y + half) + 4 * Int(cell.z >= @low.z + half)
 }
 
+// The first and last of the children that a box inside this region meets.
+pub fn Region.octants_of(self, box: CellBox) -> (Octant, Octant) {
+  claim every cell: Cell {
+    if box.has(cell) { result.0 <= @octant_of(cell) <= result.1 }
+  }
+
+  (@octant_of(box.low), @octant_of(box.high))
+}
+
 // The cell that has this slot in the cube's lowest block.
 pub fn Region.cell_at(self, slot: Slot) -> Cell {
   claim @has(result) and slot_of(result) == slot

@@ -1,4 +1,5 @@
-// Lists cells of a kind. The work grows with the known space in the box, and not with the box.
+// Lists cells of a kind. The work grows with the tree's nodes and the list's length, and not with
+// the size of the box or of a merged cube.
 
 part survey_proofs
 
@@ -32,7 +33,7 @@ pub fn frontier(tree: Tree, box: CellBox) -> List<Cell> {
   claim is_ordered(result)
 
   var found = List<Cell>()
-  parts = known_parts(tree, box)
+  parts = parts_to_search(tree, box, :frontier)
   for done, part in parts {
     invariant is_ordered(found)
     invariant every cell: Cell {
@@ -62,7 +63,7 @@ pub fn occupied(tree: Tree, box: CellBox) -> List<Cell> {
   claim is_ordered(result)
 
   var found = List<Cell>()
-  parts = known_parts(tree, box)
+  parts = parts_to_search(tree, box, :occupied)
   for done, part in parts {
     invariant is_ordered(found)
     invariant every cell: Cell {
@@ -106,23 +107,85 @@ fn add_cells(edit found: List<Cell>, box: CellBox, is_wanted: pure fn(Cell) -> B
   }
 }
 
-// The box's share of each block that has a known cell. A merged cube is cut into blocks too, so
-// that merging doesn't even change the order of a list.
-fn known_parts(tree: Tree, box: CellBox) -> List<CellBox> {
+type Kind = occupied | frontier
+
+spec fn Kind.has(self, tree: Tree, cell: Cell) -> Bool {
+  match self {
+    :occupied => tree.state(cell) == :occupied
+    :frontier => is_on_frontier(tree, cell)
+  }
+}
+
+// Whether there's a cell of this kind in the box, which is inside a merged cube of this state.
+fn Kind.is_in(self, tree: Tree, box: CellBox, cube: CellBox, state: State) -> Bool {
+  proved require cube.covers(box), is_all(tree, cube, state)
+
+  // A wrong `true` would change no list, but could have a vast cube cut into blocks for nothing.
+  claim result == any cell: Cell { box.has(cell) and @has(tree, cell) }
+
+  match self {
+    :occupied => state == :occupied
+    :frontier => state == :free and Face.all.any(face => has_unknown_beyond(tree, box, cube, face))
+  }
+}
+
+// Whether any of the box's cells has unknown space beyond this face. The tree is only searched if
+// that leads out of the free cube that the box is in.
+fn has_unknown_beyond(tree: Tree, box: CellBox, cube: CellBox, face: Face) -> Bool {
+  proved require is_all(tree, cube, :free)
+
+  claim result == any cell: Cell { box.has(cell) and is_unknown_beyond(tree, cell, face) }
+
+  prove if beyond(box.low, face, 1) is none {
+    box.has(box.low) and is_unknown_beyond(tree, box.low, face)
+  }
+
+  prove if beyond(box.high, face, 1) is none {
+    box.has(box.high) and is_unknown_beyond(tree, box.high, face)
+  }
+
+  low = beyond(box.low, face, 1) else return true
+  high = beyond(box.high, face, 1) else return true
+  moved = CellBox { low, high }
+  prove every next: Cell {
+    if moved.has(next) and tree.holds(next) is none {
+      any cell: Cell { box.has(cell) and is_unknown_beyond(tree, cell, face) }
+    }
+  } by {
+    spec inside = Cell { x: next.x - face.x, y: next.y - face.y, z: next.z - face.z }
+    prove box.has(inside) and is_unknown_beyond(tree, inside, face)
+  }
+
+  not cube.covers(moved) and tree.has_unknown(moved)
+}
+
+// The box's share of each block that may have a cell of this kind. A merged cube is cut into blocks
+// too, so that merging doesn't even change the order of a list, but only where it has such a cell.
+fn parts_to_search(tree: Tree, box: CellBox, kind: Kind) -> List<CellBox> {
   claim every part in result { is_part_of(part, box) }
   claim are_ordered(result)
   claim every cell: Cell {
-    if box.has(cell) and tree.holds(cell) is not none { is_in_any(result, cell) }
+    if box.has(cell) and kind.has(tree, cell) { is_in_any(result, cell) }
   }
 
   var parts = List<CellBox>()
-  add_known_parts(edit parts, tree.root, world, box)
+  add_parts(edit parts, tree, tree.root, world, box, kind)
   parts
 }
 
-fn add_known_parts(edit parts: List<CellBox>, node: Node, region: Region, box: CellBox) {
+fn add_parts(
+  edit parts: List<CellBox>,
+  tree: Tree,
+  node: Node,
+  region: Region,
+  box: CellBox,
+  kind: Kind,
+) {
   proved require node.fits(region.size), every part in parts { is_part_of(part, box) }
   proved require keeps_order(region), are_ordered(parts), are_before(parts, region)
+  proved require every cell: Cell {
+    if region.has(cell) { node.holds(region, cell) == tree.holds(cell) }
+  }
 
   claim every part in parts { is_part_of(part, box) }
   claim are_ordered(parts)
@@ -131,17 +194,21 @@ fn add_known_parts(edit parts: List<CellBox>, node: Node, region: Region, box: C
   }
 
   claim every cell: Cell {
-    is_known = box.has(cell) and region.has(cell) and node.holds(region, cell) is not none
-    if is_known or is_in_any(old parts, cell) { is_in_any(parts, cell) }
+    is_wanted = box.has(cell) and region.has(cell) and kind.has(tree, cell)
+    if is_wanted or is_in_any(old parts, cell) { is_in_any(parts, cell) }
   }
 
   decreases region.levels()
 
   shared = box.overlap(region.box()) else return
-  if node is :uniform(none) { return }
+  if node is :uniform(evidence) and not kind.is_in(tree, shared, region.box(), state_of(evidence)) {
+    return
+  }
+
   if region.size == block_size { return parts.push(shared) }
 
-  for octant in 0..8 {
+  (first, last) = region.octants_of(shared)
+  for octant in first..last + 1 {
     invariant are_ordered(parts)
     invariant every cell: Cell {
       if is_in_any(parts, cell) {
@@ -150,14 +217,14 @@ fn add_known_parts(edit parts: List<CellBox>, node: Node, region: Region, box: C
     }
 
     invariant every cell: Cell {
-      is_known = box.has(cell) and region.has(cell) and node.holds(region, cell) is not none
-      if (is_known and region.octant_of(cell) < octant) or is_in_any(old parts, cell) {
+      is_wanted = box.has(cell) and region.has(cell) and kind.has(tree, cell)
+      if (is_wanted and region.octant_of(cell) < octant) or is_in_any(old parts, cell) {
         is_in_any(parts, cell)
       }
     }
 
     child = if node is :split(children) { children[octant] } else { node }
-    add_known_parts(edit parts, child, region.child(octant), box)
+    add_parts(edit parts, tree, child, region.child(octant), box, kind)
   }
 }
 

@@ -6,6 +6,12 @@ spec fn is_in_any(parts: [CellBox], cell: Cell) -> Bool {
   any part in parts { part.has(cell) }
 }
 
+spec fn is_all(tree: Tree, box: CellBox, state: State) -> Bool {
+  every cell: Cell {
+    if box.has(cell) { tree.state(cell) == state }
+  }
+}
+
 spec fn is_part_of(part: CellBox, box: CellBox) -> Bool {
   box.has(part.low) and box.has(part.high) and corner_of(part.low) == corner_of(part.high)
 }
@@ -54,6 +60,10 @@ spec fn Surroundings.shows_frontier(self, cell: Cell) -> Bool {
       or @state_beyond(cell, :up) == :unknown)
 }
 
+spec fn is_unknown_beyond(tree: Tree, cell: Cell, face: Face) -> Bool {
+  is_unknown(tree, cell.x + face.x, cell.y + face.y, cell.z + face.z)
+}
+
 spec fn is_beside(tree: Tree, corner: Cell, face: Face, leaf: Leaf) -> Bool {
   if beyond(corner, face, block_size) is some(next) {
     tree.has_leaf(leaf, next)
@@ -76,8 +86,7 @@ proof fn surroundings_are_enough(tree: Tree, around: Surroundings, cell: Cell) {
 
   prove every face: Face {
     if corner_of(cell) == around.corner {
-      (around.state_beyond(cell, face) == :unknown)
-        == is_unknown(tree, cell.x + face.x, cell.y + face.y, cell.z + face.z)
+      (around.state_beyond(cell, face) == :unknown) == is_unknown_beyond(tree, cell, face)
     }
   }
 }
