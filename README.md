@@ -50,6 +50,12 @@ int main() {
 | `join(other)` | Brings in another map's evidence, or throws `std::invalid_argument` if the cell sizes differ |
 | `clear_box(corner, opposite)` | Makes the occupied cells in the box free, and leaves its unknown cells unknown |
 
+**Widen a vehicle's box by at least a cell on every side, underneath too.** Grazing rays can clear the cells
+at an obstacle's surface (see Limits). As a 128-beam robot neared an empty pallet, a box that overlapped the
+pallet's top 24 mm read `free` after five scans in a row, and one that reached a cell lower never did.
+**Choose cells small enough for the vehicle's ground clearance,** so that the widened box stays out of the
+floor's cells. On a level floor, that's at most half the clearance. This helps, but it guarantees nothing.
+
 To ask whether a point is clear, write `box_state(point, point) == State::free`. The answer of
 `evidence_at` can't be compared with a number, so read its fields:
 
