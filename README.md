@@ -155,6 +155,22 @@ std::printf("%d\n", map.evidence_at({2150, 50, 50}).is_known);  // 0, since no r
 Each occupied cell in the box gets the evidence -1, so one hit blocks it again whatever the settings. A cell
 that's already free keeps its evidence. Any floor or rack that's in the box is cleared too.
 
+**Clearing takes whole cells, so it reaches up to a cell past each face of the box.** A box that stops 10 mm
+short of a rack can clear the rack's face. `occupied_cells` with the same corners lists exactly the cells that
+will go, so show those to the operator first:
+
+```cpp
+octree::OccupancyMap map;
+map.add_scan({50, 50, 50}, {{2099, 50, 50}});  // A rack, 99 mm past the box.
+const octree::Point corner{1000, 0, 0}, opposite{2000, 99, 99};
+for (const octree::Point center : map.occupied_cells(corner, opposite)) {
+  std::printf("%d, %d, %d\n", center.x, center.y, center.z);  // 2050, 50, 50, which is the rack's cell.
+}
+// Call map.clear_box(corner, opposite) only if all of those should go.
+```
+
+A scan or a join in between can add to those cells, so list them again after one.
+
 - **Unknown cells stay unknown,** since space that no ray has touched is never reported as clear. So if the
   pallet always hid some cells, the box is `unknown` afterward, and a line stops at them. One passing ray is
   enough to free each.

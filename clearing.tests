@@ -33,6 +33,13 @@ test "a cleared box includes its faces, and its corners can be in any order" {
   expect cleared(map_j(), point(2099, 99, 0), point(2099, 99, 0)).save() == gone
 }
 
+test "clearing reaches past the box to the end of a cell, which a list shows beforehand" {
+  (map, low) = (scanned(2099, 1), point(1000, 0, 0))
+  expect cleared(map, low, point(1999, 99, 99)).evidence_at(at(2099)) == 3
+  expect map.occupied_cells(low, point(2000, 99, 99)) == [at(2050)]
+  expect cleared(map, low, point(2000, 99, 99)).evidence_at(at(2099)) == -1
+}
+
 test "later scans and joins treat a cleared cell like any other" {
   var hit = without_pallet(map_j()), passed = without_pallet(map_j())
   _ = hit.add_scan(at(50), [at(2050)])
