@@ -1,11 +1,7 @@
 # Notes
 
 ## Open questions
-- **Should clearing a box also free its unknown cells?** The ticket says that the box's cells become free,
-  but it doesn't name rule 1, and none of its cases has an unknown cell in the box. So rule 1 is kept, and
-  those cells stay unknown. A bay whose pallet hid some cells is then `unknown` after it's cleared, and a line
-  stops there until a ray has crossed them. Freeing them would need an exception to rule 1, and a box that
-  was dragged too far would then open up space that nobody has seen, such as the inside of a rack.
+None.
 
 ## Rules that must always hold
 1. Space that no ray has touched is never reported as clear, nor mistaken for it by a plain comparison
