@@ -2,7 +2,6 @@
 // so the model here is a list of boxes. Code that went through such a cube's cells, or its blocks,
 // would run past a test's limits.
 
-import arrays
 import random
 
 import ./octree { OccupancyMap }
@@ -153,7 +152,8 @@ test "a short list is the model's and is soon made, however vast the cubes and t
   unknown_share = [0.0, 0.05, 0.3][rng.below(3)]
   var sketch = Sketch { rng, unknown_share }
   center = [sketch.draw_index(), sketch.draw_index(), sketch.draw_index()]
-  focus = Space { low: center, high: arrays.map(center, index => index + sketch.rng.below(2)) }
+  var focus = Space { low: center, high: center }
+  for edit index in focus.high { index += sketch.rng.below(2) }
   root = sketch.draw_cube(everywhere, focus)
   map = OccupancyMap.load(saved_form([1, 30_000, 3, 1, -3, 6], root))
 
