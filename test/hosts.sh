@@ -12,6 +12,12 @@ compile() {
     dist/c/liboctree.a -pthread -o "dist/$name"
 }
 
+# This takes about as long as all the rest, so it runs beside them.
+compile full_size
+dist/full_size &
+full_size=$!
+trap wait EXIT
+
 for standard in 17 20 23; do
   for caller in tests state_order; do
     compile "$caller" "-std=c++$standard"
@@ -30,11 +36,10 @@ dist/include_order
 compile short_lists
 dist/short_lists
 
-compile full_size
-dist/full_size
-
 compile demo
 dist/demo > dist/demo.txt
 grep -qx "A truck can drive down the aisle." dist/demo.txt
 grep -qx "Across the racks: occupied at (4050, 3050, 1050) mm" dist/demo.txt
 grep -q "^Into the far bay: unknown" dist/demo.txt
+
+wait "$full_size"
