@@ -1,8 +1,10 @@
 // Clearing a box. octree.tests and extremes.tests compare that with the model.
 
-import ./joining { joined, map_b }
+import ./fixtures {
+  at_cell, at_mm, evidence_at_mm, joined, least, load_cube, most, new_map, pallet_map, scanned_to,
+  wall_map, whole_world,
+}
 import ./octree { Obstacle, OccupancyMap, Settings, default_settings }
-import ./saving { at, evidence, least, load_cube, map_a, most, new_map, scanned, whole_world }
 import ./src/grid { Point }
 import ./src/model { point }
 
@@ -12,40 +14,43 @@ fn cleared(take map: OccupancyMap, corner: Point, opposite: Point) -> OccupancyM
 }
 
 // This has a pallet at x = 2050, which only the older of the two maps saw.
-fn map_j() -> OccupancyMap { joined(map_a(), map_b()) }
+fn pallet_and_wall() -> OccupancyMap { joined(pallet_map(), wall_map()) }
 
 fn without_pallet(take map: OccupancyMap) -> OccupancyMap {
   cleared(map, point(1900, 0, 0), point(2199, 99, 99))
 }
 
 test "clearing frees a box's occupied cells, and its free ones keep their evidence" {
-  map = without_pallet(map_j())
-  expect evidence(map, [1950, 2050, 2150, 3050]) == [-1, -1, -3, 6]
-  expect map_j().first_obstacle(at(50), at(4000)) == Obstacle { center: at(2050), state: :occupied }
-  expect map.first_obstacle(at(50), at(4000)) == Obstacle { center: at(3050), state: :occupied }
+  map = without_pallet(pallet_and_wall())
+  expect evidence_at_mm(map, [1950, 2050, 2150, 3050]) == [-1, -1, -3, 6]
+  expect pallet_and_wall().first_obstacle(at_mm(50), at_mm(4000))
+    == Obstacle { center: at_mm(2050), state: :occupied }
+  expect map.first_obstacle(at_mm(50), at_mm(4000))
+    == Obstacle { center: at_mm(3050), state: :occupied }
   expect without_pallet(map).save() == map.save()
 }
 
 test "a cleared box includes its faces, and its corners can be in any order" {
-  gone = without_pallet(map_j()).save()
-  expect cleared(map_j(), point(1999, 99, 99), point(1000, 0, 0)).save() == map_j().save()
-  expect cleared(map_j(), point(2000, 99, 99), point(1000, 0, 0)).save() == gone
-  expect cleared(map_j(), point(2099, 99, 0), point(2099, 99, 0)).save() == gone
+  gone = without_pallet(pallet_and_wall()).save()
+  expect cleared(pallet_and_wall(), point(1999, 99, 99), point(1000, 0, 0)).save()
+    == pallet_and_wall().save()
+  expect cleared(pallet_and_wall(), point(2000, 99, 99), point(1000, 0, 0)).save() == gone
+  expect cleared(pallet_and_wall(), point(2099, 99, 0), point(2099, 99, 0)).save() == gone
 }
 
 test "clearing reaches past the box to the end of a cell, which a list shows beforehand" {
-  (map, low) = (scanned(2099, 1), point(1000, 0, 0))
-  expect cleared(map, low, point(1999, 99, 99)).evidence_at(at(2099)) == 3
-  expect map.occupied_cells(low, point(2000, 99, 99)) == [at(2050)]
-  expect cleared(map, low, point(2000, 99, 99)).evidence_at(at(2099)) == -1
+  (map, low) = (scanned_to(2099, 1), point(1000, 0, 0))
+  expect cleared(map, low, point(1999, 99, 99)).evidence_at(at_mm(2099)) == 3
+  expect map.occupied_cells(low, point(2000, 99, 99)) == [at_mm(2050)]
+  expect cleared(map, low, point(2000, 99, 99)).evidence_at(at_mm(2099)) == -1
 }
 
 test "later scans and joins treat a cleared cell like any other" {
-  var hit = without_pallet(map_j()), passed = without_pallet(map_j())
-  _ = hit.add_scan(at(50), [at(2050)])
-  _ = passed.add_scan(at(50), [at(3050)])
-  expect hit.evidence_at(at(2050)) == 2 and passed.evidence_at(at(2050)) == -2
-  expect joined(without_pallet(map_j()), map_a()).evidence_at(at(2050)) == 3
+  var hit = without_pallet(pallet_and_wall()), passed = without_pallet(pallet_and_wall())
+  _ = hit.add_scan(at_mm(50), [at_mm(2050)])
+  _ = passed.add_scan(at_mm(50), [at_mm(3050)])
+  expect hit.evidence_at(at_mm(2050)) == 2 and passed.evidence_at(at_mm(2050)) == -2
+  expect joined(without_pallet(pallet_and_wall()), pallet_map()).evidence_at(at_mm(2050)) == 3
 }
 
 test "the lightest hit blocks a cleared cell again" {
@@ -58,29 +63,28 @@ test "the lightest hit blocks a cleared cell again" {
   }
 
   var map = OccupancyMap(settings)
-  for _ in 0..3 { _ = map.add_scan(at(50), [at(2050)]) }
+  for _ in 0..3 { _ = map.add_scan(at_mm(50), [at_mm(2050)]) }
   map.clear_box(point(0, 0, 0), point(2099, 99, 99))
-  expect evidence(map, [1950, 2050]) == [-5, -1] and map.settings() == settings
+  expect evidence_at_mm(map, [1950, 2050]) == [-5, -1] and map.settings() == settings
 
-  _ = map.add_scan(at(50), [at(2050)])
-  expect map.evidence_at(at(2050)) == 0 and map.box_state(at(2050), at(2050)) == :occupied
+  _ = map.add_scan(at_mm(50), [at_mm(2050)])
+  expect map.evidence_at(at_mm(2050)) == 0 and map.box_state(at_mm(2050), at_mm(2050)) == :occupied
 }
 
 test "a cleared box can't be told from one that rays cleared" {
   (low, high) = (point(0, 0, 0), point(2099, 99, 99))
-  map = cleared(map_a(), low, high)
+  map = cleared(pallet_map(), low, high)
   expect map.box_state(low, high) == :free and map.occupied_cells(low, high) == []
   expect map.frontier(low, high).size == 21
-  expect map.save() == scanned(3050, 1).save_part(low, high)
+  expect map.save() == scanned_to(3050, 1).save_part(low, high)
   expect OccupancyMap.load(map.save()).save() == map.save()
 }
 
 test "a block that's cleared in two halves merges again" {
   (low, high) = (point(0, 0, 0), point(799, 799, 799))
-  centers = model.box_cells(low, high, 100)
-    .map(cell => point(100 * cell.x + 50, 100 * cell.y + 50, 100 * cell.z + 50))
+  centers = model.box_cells(low, high, 100).map(cell => at_cell(cell.x, cell.y, cell.z))
   var map = new_map()
-  _ = map.add_scan(at(50), centers)
+  _ = map.add_scan(at_mm(50), centers)
   expect map.save().size == 477
 
   map.clear_box(low, point(399, 799, 799))
@@ -108,20 +112,21 @@ test "space that no ray has touched is still unknown in a cleared box" {
   expect cleared(new_map(), least, most).save() == new_map().save()
 
   // The pallet hid the cell behind it.
-  var map = without_pallet(map_a())
-  expect evidence(map, [1950, 2050, 2150]) == [-1, -1, none]
-  expect map.box_state(at(1950), at(2150)) == :unknown
-  expect map.first_obstacle(at(50), at(4000)) == Obstacle { center: at(2150), state: :unknown }
+  var map = without_pallet(pallet_map())
+  expect evidence_at_mm(map, [1950, 2050, 2150]) == [-1, -1, none]
+  expect map.box_state(at_mm(1950), at_mm(2150)) == :unknown
+  expect map.first_obstacle(at_mm(50), at_mm(4000))
+    == Obstacle { center: at_mm(2150), state: :unknown }
 
-  _ = map.add_scan(at(50), [at(3050)])
-  expect map.box_state(at(1950), at(2150)) == :free
+  _ = map.add_scan(at_mm(50), [at_mm(3050)])
+  expect map.box_state(at_mm(1950), at_mm(2150)) == :free
 }
 
 test "a vast cube that's inside the box is cleared whole, and merges again" {
   expect cleared(whole_world(each(0, 6)), least, most).save() == whole_world(-1).save()
 
   half = cleared(whole_world(6), least, Point { ..most, x: -1 })
-  expect evidence(half, [-1, 0]) == [-1, 6]
+  expect evidence_at_mm(half, [-1, 0]) == [-1, 6]
   expect cleared(half, Point { ..least, x: -5 }, most).save() == whole_world(-1).save()
 }
 

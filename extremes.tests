@@ -3,12 +3,15 @@
 
 import random
 
+import ./fixtures { least, max_coordinate, min_coordinate, most }
 import ./octree { OccupancyMap, Settings }
 import ./src/grid { CellSize, Point }
 import ./src/model { Grid, nearest_point, point }
 
-const least = -2_147_483_648
-const most = 2_147_483_647
+// The middle of one edge of all space.
+const far_edge = point(max_coordinate, min_coordinate, 0)
+
+fn draw_coordinate(edit rng: random.Rng) -> Int { rng.between(min_coordinate, max_coordinate) }
 
 // A map and its model, which are given the same scans in the cells around an anchor.
 type Trial { map: OccupancyMap, grid: Grid, anchor: Point, rng: random.Rng }
@@ -32,7 +35,7 @@ fn Trial.scan(edit self, sensor: Point, points: [Point]) {
 }
 
 // The point that's so many cells from the anchor, or as near to that as a position can be.
-fn Trial.at(self, x: Int, y: Int, z: Int) -> Point {
+fn Trial.from_anchor(self, x: Int, y: Int, z: Int) -> Point {
   size = @grid.size
   nearest_point(@anchor.x + x * size, @anchor.y + y * size, @anchor.z + z * size)
 }
@@ -43,7 +46,7 @@ fn Trial.clear_room(edit self) {
   for y in -8..=8 {
     for z in -8..=8 {
       wall = if @anchor.x < 0 { 9 } else { -9 }
-      @scan(@at(-wall, y, z), [@at(wall, y, z)])
+      @scan(@from_anchor(-wall, y, z), [@from_anchor(wall, y, z)])
     }
   }
 }
@@ -64,7 +67,7 @@ fn Trial.near_point(edit self) -> Point {
 }
 
 fn Trial.wild_coordinate(edit self) -> Int {
-  choices = [least, most, @rng.between(least, most)]
+  choices = [min_coordinate, max_coordinate, draw_coordinate(edit @rng)]
   choices[@rng.below(choices.size)]
 }
 
@@ -88,7 +91,7 @@ fn Trial.compare_everything(self) {
     expect @map.evidence_at(@grid.center(cell)).map(found => Int(found)) == total
   }
 
-  @compare_queries(point(least, least, least), point(most, most, most))
+  @compare_queries(least, most)
   expect @map.save() == @grid.save()
 }
 
@@ -138,12 +141,7 @@ fn settings_for(cell_size: CellSize, range: Int, weights: Weights) -> Settings {
 
 test "heavy weights at the ends of the range give the model's answers" {
   size: CellSize = each(1, 3, 100, 65_536, 999_999, 1_000_000)
-  anchor = each(
-    point(least, least, least),
-    point(most, most, most),
-    point(most, least, 0),
-    point(0, 1 << 30, -(1 << 30)),
-  )
+  anchor = each(least, most, far_edge, point(0, 1 << 30, -(1 << 30)))
   var trial =
     Trial(settings_for(size, 20 * size, heavy), anchor, u64.wrap(size + anchor.x + anchor.y))
   trial.run()
@@ -156,7 +154,7 @@ test "any cells and weights in any place give the model's answers" (
 ) {
   // A generated Point would mostly be small or at an end, so this one is drawn evenly.
   var rng = random.new(seed)
-  anchor = point(rng.between(least, most), rng.between(least, most), rng.between(least, most))
+  anchor = point(draw_coordinate(edit rng), draw_coordinate(edit rng), draw_coordinate(edit rng))
   var trial = Trial(settings_for(size, rng.between(1, 40 * size), weights), anchor, rng.next())
   trial.run()
 }
@@ -167,7 +165,7 @@ test "maps with any weights join as the model's do" (
   theirs: Weights,
   seed: u64,
 ) {
-  anchor = point(most, least, 0)
+  anchor = far_edge
   var trial = Trial(settings_for(size, 20 * size, ours), anchor, seed)
   var other = Trial(settings_for(size, 10 * size, theirs), anchor, ~seed)
   trial.add_rays()
@@ -182,7 +180,7 @@ test "boxes that are cleared between scans give the model's answers" (
   weights: Weights,
   seed: u64,
 ) {
-  var trial = Trial(settings_for(size, 20 * size, weights), point(most, least, 0), seed)
+  var trial = Trial(settings_for(size, 20 * size, weights), far_edge, seed)
   for _ in 0..2 {
     trial.add_rays()
     (a, b) = (trial.any_point(), trial.any_point())
@@ -195,13 +193,13 @@ test "boxes that are cleared between scans give the model's answers" (
 
 test "the longest rays in the largest cells give the model's answers" {
   size: CellSize = each(999_999, 1_000_000)
-  sensor = each(point(least, most, least), point(0, 0, 0))
-  var trial = Trial(settings_for(size, most, heavy), sensor, 0)
+  sensor = each(point(min_coordinate, max_coordinate, min_coordinate), point(0, 0, 0))
+  var trial = Trial(settings_for(size, max_coordinate, heavy), sensor, 0)
   ends = [
-    point(most, least, most),
-    point(most, least + 1, most - 1),
+    point(max_coordinate, min_coordinate, max_coordinate),
+    point(max_coordinate, min_coordinate + 1, max_coordinate - 1),
     point(-1 << 30, 1 << 30, -1 << 30),
-    point(most, 0, 0),
+    point(max_coordinate, 0, 0),
   ]
   trial.scan(sensor, ends)
   for end in ends { trial.compare_queries(sensor, end) }

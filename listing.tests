@@ -4,18 +4,16 @@
 
 import random
 
-import ./octree { OccupancyMap }
+import ./fixtures { load_root, max_coordinate, min_coordinate }
 import ./src/grid { Cell, Point }
-import ./src/model { Grid, cell, point, saved_form }
+import ./src/model { Grid, cell, point }
 
-const least = -2_147_483_648
-const most = 2_147_483_647
 const axes = [0, 1, 2]
 
 // The cells from `low` to `high`, including both. A cell here is a millimeter.
 data Space { low: [Int; 3], high: [Int; 3] }
 
-const everywhere = Space { low: [least; 3], high: [most; 3] }
+const everywhere = Space { low: [min_coordinate; 3], high: [max_coordinate; 3] }
 
 fn Space.width(self, axis: Int) -> Int { @high[axis] - @low[axis] + 1 }
 fn Space.volume(self) -> i128 { i128(@width(0)) * @width(1) * @width(2) }
@@ -106,7 +104,7 @@ fn Sketch.draw_block(edit self, block: Space) -> List<u8> {
 // An index that's beside a face of a cube of any size, so that small cubes come to touch vast ones.
 fn Sketch.draw_index(edit self) -> Int {
   edge = 1 << @pick([0, 3, 4, 32, @rng.between(5, 31), @rng.between(5, 31)])
-  least + @rng.below((1 << 32) / edge) * edge + @pick([0, edge - 1])
+  min_coordinate + @rng.below((1 << 32) / edge) * edge + @pick([0, edge - 1])
 }
 
 // A cell, a row, a sheet or a solid, whose ends are on the piece's faces or just beside them, near
@@ -117,15 +115,15 @@ fn Sketch.draw_box(edit self, piece: Space, focus: Space) -> Space {
     (low, high) = (piece.low[axis], piece.high[axis])
     near = @pick([low, high, focus.low[axis]]) + @rng.between(-2, 2)
     (from, to) = match @rng.below(6) {
-      0 => (least, most)
+      0 => (min_coordinate, max_coordinate)
       1 => (low + 1, high - 1)
       2 => (low + @rng.between(-1, 1), high + @rng.between(-1, 1))
       3 => (near, near)
       else => (near, near + @rng.between(-9, 9))
     }
 
-    box.low[axis] = min(from, to).clamp(least, most)
-    box.high[axis] = max(from, to).clamp(least, most)
+    box.low[axis] = min(from, to).clamp(min_coordinate, max_coordinate)
+    box.high[axis] = max(from, to).clamp(min_coordinate, max_coordinate)
   }
 
   box
@@ -133,7 +131,10 @@ fn Sketch.draw_box(edit self, piece: Space, focus: Space) -> Space {
 
 // These can overlap.
 fn Sketch.frontier(self) -> List<Space> {
-  ends = axes.flat_map(axis => [everywhere.flat_at(axis, least), everywhere.flat_at(axis, most)])
+  ends = axes.flat_map(axis => [
+    everywhere.flat_at(axis, min_coordinate),
+    everywhere.flat_at(axis, max_coordinate),
+  ])
   beside_unknown = ends + @unknown.flat_map(space => space.layers())
   beside_unknown.flat_map(layer => @free.filter_map(space => space.overlap(layer)))
 }
@@ -155,7 +156,7 @@ test "a short list is the model's and is soon made, however vast the cubes and t
   var focus = Space { low: center, high: center }
   for edit index in focus.high { index += sketch.rng.below(2) }
   root = sketch.draw_cube(everywhere, focus)
-  map = OccupancyMap.load(saved_form([1, 30_000, 3, 1, -3, 6], root))
+  map = load_root(root, cell_size: 1)
 
   (pieces, frontier) = (sketch.unknown + sketch.free + sketch.occupied, sketch.frontier())
   for _ in 0..30 {

@@ -1,12 +1,5 @@
+import ./fixtures { at_cell, fine_settings, least, most, new_map }
 import ./src/model { Grid, Near, point }
-
-fn new_map() -> OccupancyMap { OccupancyMap(default_settings()) }
-
-// The middle of a cell of the default size.
-fn at(x: Int, y: Int = 0, z: Int = 0) -> Point { point(100 * x + 50, 100 * y + 50, 100 * z + 50) }
-
-const least = Point { x: -2_147_483_648, y: -2_147_483_648, z: -2_147_483_648 }
-const most = Point { x: 2_147_483_647, y: 2_147_483_647, z: 2_147_483_647 }
 
 test "each setting that's out of range is named" {
   good = default_settings()
@@ -18,51 +11,45 @@ test "each setting that's out of range is named" {
   expect OccupancyMap(Settings { ..good, max_evidence: each(0, 128) }) fails :max_evidence
 }
 
-const fine = Settings {
-  cell_size: 50,
-  range: 1000,
-  hit_weight: 5,
-  pass_weight: 2,
-  min_evidence: -4,
-  max_evidence: 7,
-}
-
 test "a map reports its settings" {
-  settings = each(default_settings(), fine)
+  settings = each(default_settings(), fine_settings)
   expect OccupancyMap(settings).settings() == settings
 }
 
 test "a scan updates a cell once, and a hit outweighs a hundred passing rays" {
   var map = new_map()
-  expect map.add_scan(at(0), List.filled(50, at(3)) + [at(2)] + List.filled(50, at(3))) == 0
-  expect [0, 1, 2, 3, 4].map(x => map.evidence_at(at(x))) == [-1, -1, 3, 3, none]
+  expect map.add_scan(
+    at_cell(0),
+    List.filled(50, at_cell(3)) + [at_cell(2)] + List.filled(50, at_cell(3)),
+  ) == 0
+  expect [0, 1, 2, 3, 4].map(x => map.evidence_at(at_cell(x))) == [-1, -1, 3, 3, none]
 }
 
 test "by default, an obstacle shows after one scan and is gone after seven" {
   var map = new_map()
-  for _ in 0..100 { _ = map.add_scan(at(0), [at(9)]) }
-  _ = map.add_scan(at(0), [at(4)])
-  expect map.evidence_at(at(4)) == 0
+  for _ in 0..100 { _ = map.add_scan(at_cell(0), [at_cell(9)]) }
+  _ = map.add_scan(at_cell(0), [at_cell(4)])
+  expect map.evidence_at(at_cell(4)) == 0
 
-  for _ in 0..100 { _ = map.add_scan(at(0), [at(4)]) }
-  for _ in 0..6 { _ = map.add_scan(at(0), [at(9)]) }
-  expect map.evidence_at(at(4)) == 0
-  _ = map.add_scan(at(0), [at(9)])
-  expect map.evidence_at(at(4)) == -1
+  for _ in 0..100 { _ = map.add_scan(at_cell(0), [at_cell(4)]) }
+  for _ in 0..6 { _ = map.add_scan(at_cell(0), [at_cell(9)]) }
+  expect map.evidence_at(at_cell(4)) == 0
+  _ = map.add_scan(at_cell(0), [at_cell(9)])
+  expect map.evidence_at(at_cell(4)) == -1
 }
 
 test "a wild reading is counted, and clears no farther than the range" {
   var map = new_map()
-  expect map.add_scan(at(0), [point(2_147_483_647, 50, 50), at(-1)]) == 1
-  expect map.evidence_at(at(300)) == -1 and map.evidence_at(at(301)) == none
+  expect map.add_scan(at_cell(0), [point(2_147_483_647, 50, 50), at_cell(-1)]) == 1
+  expect map.evidence_at(at_cell(300)) == -1 and map.evidence_at(at_cell(301)) == none
 }
 
 test "a point just within the range is a hit, though its cell's center is beyond it" {
   var map = new_map()
-  _ = map.add_scan(at(290, 2), [at(310, 2)])
+  _ = map.add_scan(at_cell(290, 2), [at_cell(310, 2)])
 
   // This is 29,952 mm from the sensor.
-  seen = at(300, 2)
+  seen = at_cell(300, 2)
   expect map.add_scan(point(99, 99, 50), [seen]) == 0
   expect map.box_state(seen, seen) == :occupied and map.evidence_at(seen) == 2
 }
@@ -86,26 +73,28 @@ const false_reading = Point { x: 65_535, y: 50, z: 50 }
 
 test "a wild reading stops at a wall that its own scan hits" {
   var map = new_map()
-  expect map.add_scan(at(0), each([at(20), false_reading], [false_reading, at(20)])) == 1
-  expect [19, 20, 21, 300].map(x => map.evidence_at(at(x))) == [-1, 3, none, none]
+  expect map.add_scan(at_cell(0), each([at_cell(20), false_reading], [false_reading, at_cell(20)]))
+    == 1
+  expect [19, 20, 21, 300].map(x => map.evidence_at(at_cell(x))) == [-1, 3, none, none]
 }
 
 test "a ray to a point in range goes on past a hit, where a wild reading stops" {
   var map = new_map()
-  expect map.add_scan(at(0), [at(20), false_reading, at(50)]) == 1
-  expect [20, 21, 49, 50, 51].map(x => map.evidence_at(at(x))) == [3, -1, -1, 3, none]
+  expect map.add_scan(at_cell(0), [at_cell(20), false_reading, at_cell(50)]) == 1
+  expect [20, 21, 49, 50, 51].map(x => map.evidence_at(at_cell(x))) == [3, -1, -1, 3, none]
 }
 
 test "a ray goes on past a hit if its point is in range only by its exact distance" {
   var map = new_map()
-  expect map.add_scan(point(99, 99, 50), [at(20, 1), at(300, 2)]) == 0
-  expect [at(20, 1), at(21, 1), at(299, 2)].map(on_ray => map.evidence_at(on_ray)) == [3, -1, -1]
+  expect map.add_scan(point(99, 99, 50), [at_cell(20, 1), at_cell(300, 2)]) == 0
+  expect [at_cell(20, 1), at_cell(21, 1), at_cell(299, 2)].map(on_ray => map.evidence_at(on_ray))
+    == [3, -1, -1]
 }
 
 test "a hit in the sensor's own cell stops a wild reading at once" {
   var map = new_map()
-  expect map.add_scan(at(0), [false_reading, at(0)]) == 1
-  expect map.evidence_at(at(0)) == 3 and map.frontier(least, most) == []
+  expect map.add_scan(at_cell(0), [false_reading, at_cell(0)]) == 1
+  expect map.evidence_at(at_cell(0)) == 3 and map.frontier(least, most) == []
 }
 
 test "wild readings from straight behind a scan's points change nothing" (
@@ -131,35 +120,38 @@ fn moved(from: Point, offset: Near, times: Int) -> Point {
 
 test "a wild reading clears a wall that only earlier scans hit, and the space behind it" {
   var map = new_map()
-  _ = map.add_scan(at(0), [at(20)])
-  for _ in 0..4 { _ = map.add_scan(at(0), [false_reading]) }
-  expect [20, 300, 301].map(x => map.evidence_at(at(x))) == [-1, -3, none]
-  expect map.first_obstacle(at(0), at(300)) == none
+  _ = map.add_scan(at_cell(0), [at_cell(20)])
+  for _ in 0..4 { _ = map.add_scan(at_cell(0), [false_reading]) }
+  expect [20, 300, 301].map(x => map.evidence_at(at_cell(x))) == [-1, -3, none]
+  expect map.first_obstacle(at_cell(0), at_cell(300)) == none
 }
 
 test "later rays that graze a floor clear its cells" {
   var map = new_map()
   floor = point(1050, 50, -20)
-  _ = map.add_scan(at(10, 0, 10), [floor])
+  _ = map.add_scan(at_cell(10, 0, 10), [floor])
   expect map.box_state(floor, floor) == :occupied
 
   // These stay above the floor until they land on it, a cell farther on.
-  for _ in 0..4 { _ = map.add_scan(at(-200, 0, 10), [point(1150, 50, -20)]) }
+  for _ in 0..4 {
+    _ = map.add_scan(at_cell(-200, 0, 10), [point(1150, 50, -20)])
+  }
+
   expect map.box_state(floor, floor) == :free
 }
 
 test "a hit that's lighter than a cell's evidence leaves it free" {
   var map = OccupancyMap(Settings { ..default_settings(), min_evidence: -4 })
-  for _ in 0..4 { _ = map.add_scan(at(0), [at(9)]) }
-  _ = map.add_scan(at(0), [at(4)])
-  expect map.first_obstacle(at(0), at(8)) == none
+  for _ in 0..4 { _ = map.add_scan(at_cell(0), [at_cell(9)]) }
+  _ = map.add_scan(at_cell(0), [at_cell(4)])
+  expect map.first_obstacle(at_cell(0), at_cell(8)) == none
 }
 
 test "a ray through a corner clears one of the cells that it only touches there" {
   var map = new_map()
-  _ = map.add_scan(at(0, 0), [at(1, 1)])
-  expect map.box_state(at(1, 0), at(1, 0)) == :free
-  expect map.box_state(at(0, 1), at(0, 1)) == :unknown
+  _ = map.add_scan(at_cell(0, 0), [at_cell(1, 1)])
+  expect map.box_state(at_cell(1, 0), at_cell(1, 0)) == :free
+  expect map.box_state(at_cell(0, 1), at_cell(0, 1)) == :unknown
 }
 
 // Clears the cells from -16 to 15 on each axis, which merge into eight cubes, and no others. The
@@ -167,7 +159,7 @@ test "a ray through a corner clears one of the cells that it only touches there"
 fn cleared_room() -> OccupancyMap {
   var map = new_map()
   for y in -16..16 {
-    for z in -16..16 { _ = map.add_scan(at(-16, y, z), [at(16, y, z)]) }
+    for z in -16..16 { _ = map.add_scan(at_cell(-16, y, z), [at_cell(16, y, z)]) }
   }
 
   map
@@ -189,26 +181,29 @@ test "a box is free up to the last millimeter of cleared space" {
 
 test "one hit in a merged cube blocks only the boxes that have it" {
   var map = cleared_room()
-  for _ in 0..2 { _ = map.add_scan(at(3, 4, 5), [at(3, 4, 5)]) }
-  expect map.box_state(at(-9, -9, -9), at(3, 4, 5)) == :occupied
-  expect map.box_state(at(-9, -9, -9), at(3, 4, 4)) == :free
+  for _ in 0..2 { _ = map.add_scan(at_cell(3, 4, 5), [at_cell(3, 4, 5)]) }
+  expect map.box_state(at_cell(-9, -9, -9), at_cell(3, 4, 5)) == :occupied
+  expect map.box_state(at_cell(-9, -9, -9), at_cell(3, 4, 4)) == :free
 }
 
 test "a line stops at the first cell that's occupied or unknown" {
   map = cleared_room()
-  expect map.first_obstacle(at(-16, -16, -16), at(15, 15, 15)) == none
-  expect map.first_obstacle(at(0), at(99)) == Obstacle { center: at(16), state: :occupied }
-  expect map.first_obstacle(at(0), at(-17)) == Obstacle { center: at(-17), state: :unknown }
-  expect map.first_obstacle(at(16), at(0)) == Obstacle { center: at(16), state: :occupied }
-  expect map.first_obstacle(at(0), at(0)) == none
+  expect map.first_obstacle(at_cell(-16, -16, -16), at_cell(15, 15, 15)) == none
+  expect map.first_obstacle(at_cell(0), at_cell(99))
+    == Obstacle { center: at_cell(16), state: :occupied }
+  expect map.first_obstacle(at_cell(0), at_cell(-17))
+    == Obstacle { center: at_cell(-17), state: :unknown }
+  expect map.first_obstacle(at_cell(16), at_cell(0))
+    == Obstacle { center: at_cell(16), state: :occupied }
+  expect map.first_obstacle(at_cell(0), at_cell(0)) == none
 }
 
 test "a line can't slip through a diagonal wall" {
   var map = cleared_room()
-  wall = List.filled_by(21, i => at(i - 10, 11 - i))
+  wall = List.filled_by(21, i => at_cell(i - 10, 11 - i))
   for hit in wall { _ = map.add_scan(hit, [hit]) }
-  expect map.first_obstacle(at(-5, -5), at(5, 5))?.state == :occupied
-  expect map.first_obstacle(at(5, 5), at(-5, -5))?.state == :occupied
+  expect map.first_obstacle(at_cell(-5, -5), at_cell(5, 5))?.state == :occupied
+  expect map.first_obstacle(at_cell(5, 5), at_cell(-5, -5))?.state == :occupied
 }
 
 test "an obstacle in an outermost cell is given by a point in that cell" {
@@ -220,8 +215,8 @@ test "an obstacle in an outermost cell is given by a point in that cell" {
 test "a room's frontier is its surface, apart from where it has a wall" {
   map = cleared_room()
   expect map.frontier(least, most).size == 32 * 32 * 32 - 31 * 30 * 30
-  expect map.frontier(at(-15, -15, -15), at(99, 14, 14)) == []
-  expect map.frontier(at(-16), at(16)) == [at(-16)]
+  expect map.frontier(at_cell(-15, -15, -15), at_cell(99, 14, 14)) == []
+  expect map.frontier(at_cell(-16), at_cell(16)) == [at_cell(-16)]
   expect new_map().frontier(least, most) == []
 }
 
@@ -390,7 +385,7 @@ test "merging changes no list, or its order" {
   // Another ray gives some cells of each cube more evidence, but leaves every state as it was.
   var split = cleared_room()
   for y in [-3, 3] {
-    for z in [-3, 3] { _ = split.add_scan(at(-16, y, z), [at(16, y, z)]) }
+    for z in [-3, 3] { _ = split.add_scan(at_cell(-16, y, z), [at_cell(16, y, z)]) }
   }
 
   expect merged.tree.root != split.tree.root

@@ -2,51 +2,37 @@
 
 import codec
 
-import ./octree { Obstacle, OccupancyMap, Settings, default_settings }
+import ./fixtures {
+  at_mm, evidence_at_mm, fine_settings, least, load_cube, most, new_map, pallet_map, saved_defaults,
+  scanned_to, unknown_cube, whole_world,
+}
+import ./octree { Obstacle, OccupancyMap }
 import ./src/grid { Point }
 import ./src/model { point, saved_form, with_checksum }
-
-pub const least = Point { x: -2_147_483_648, y: -2_147_483_648, z: -2_147_483_648 }
-pub const most = Point { x: 2_147_483_647, y: 2_147_483_647, z: 2_147_483_647 }
-
-// A point on the line that these tests' scans follow.
-pub fn at(x: Int) -> Point { point(x, 50, 50) }
-
-pub fn scanned(to: Int, times: Int) -> OccupancyMap {
-  var map = OccupancyMap(default_settings())
-  for _ in 0..times { _ = map.add_scan(at(50), [at(to)]) }
-  map
-}
-
-pub fn new_map() -> OccupancyMap { OccupancyMap(default_settings()) }
-pub fn map_a() -> OccupancyMap { scanned(2050, 1) }
 
 test "FORMAT.md's examples are right" {
   header = "4f43435350414345" + "01000000" + "64000000307500000300000001000000fdffffff06000000"
   expect codec.hex(new_map().save()) == header + "0080" + "f93212a3"
 
   root = "01" + "0080".repeat(7) + "01".repeat(28) + "0201ff0003ff80fc80" + "0080".repeat(196)
-  saved = scanned(250, 1).save()
+  saved = scanned_to(250, 1).save()
   expect codec.hex(saved[..saved.size - 4]) == header + root
 }
 
 test "maps with the same evidence have the same bytes, however they were made" {
-  expect scanned(2050, 3).save() == scanned(2050, 5).save()
-  expect scanned(2050, 3).save() != scanned(2050, 2).save()
-}
-
-pub fn evidence(map: OccupancyMap, xs: [Int]) -> List<Int?> {
-  xs.map(x => map.evidence_at(at(x)).map(total => Int(total)))
+  expect scanned_to(2050, 3).save() == scanned_to(2050, 5).save()
+  expect scanned_to(2050, 3).save() != scanned_to(2050, 2).save()
 }
 
 test "a loaded map has the saved one's evidence, and goes on by itself" {
-  a = map_a()
-  var loaded = OccupancyMap.load(a.save())
-  expect evidence(loaded, [1950, 2050, 2150]) == [-1, 3, none]
-  expect loaded.save() == a.save()
+  original = pallet_map()
+  var loaded = OccupancyMap.load(original.save())
+  expect evidence_at_mm(loaded, [1950, 2050, 2150]) == [-1, 3, none]
+  expect loaded.save() == original.save()
 
-  _ = loaded.add_scan(at(50), [at(2050)])
-  expect evidence(loaded, [1950, 2050]) == [-2, 6] and evidence(a, [1950, 2050]) == [-1, 3]
+  _ = loaded.add_scan(at_mm(50), [at_mm(2050)])
+  expect evidence_at_mm(loaded, [1950, 2050]) == [-2, 6]
+  expect evidence_at_mm(original, [1950, 2050]) == [-1, 3]
 }
 
 test "a new map loads as all unknown" {
@@ -55,21 +41,12 @@ test "a new map loads as all unknown" {
 }
 
 test "a loaded map brings its own settings" {
-  settings = Settings {
-    cell_size: 50,
-    range: 1000,
-    hit_weight: 5,
-    pass_weight: 2,
-    min_evidence: -4,
-    max_evidence: 7,
-  }
-
   (sensor, wall) = (point(25, 25, 25), point(525, 25, 25))
-  var map = OccupancyMap(settings)
+  var map = OccupancyMap(fine_settings)
   _ = map.add_scan(sensor, [wall])
 
   var loaded = OccupancyMap.load(map.save())
-  expect loaded.settings() == settings
+  expect loaded.settings() == fine_settings
   expect loaded.add_scan(sensor, [wall, point(25, 2025, 25)]) == 1
   places = [wall, point(475, 25, 25), point(25, 1025, 25), point(25, 1075, 25)]
   expect places.map(place => loaded.evidence_at(place)) == [7, -4, -2, none]
@@ -92,7 +69,7 @@ test "other bytes are not a saved map" {
 }
 
 test "bytes that are cut short or added to are refused" {
-  saved = map_a().save()
+  saved = pallet_map().save()
   expect OccupancyMap.load(saved + [0]) fails :damaged
   for size in 0..8 { expect OccupancyMap.load(saved[..size]) fails :not_a_map }
   for size in 8..saved.size { expect OccupancyMap.load(saved[..size]) fails :damaged }
@@ -106,7 +83,7 @@ test "bytes that are cut short or added to are refused" {
 }
 
 test "every change of one byte is refused" {
-  var bytes = map_a().save()
+  var bytes = pallet_map().save()
   for place in 0..bytes.size {
     for flip in 1..256 {
       bytes[place] ^= u8(flip)
@@ -121,45 +98,26 @@ test "every change of one byte is refused" {
   }
 }
 
-const defaults = [100, 30_000, 3, 1, -3, 6]
-const unknown: [u8] = [0, 0x80]
-
 test "another version is unknown, whatever follows it" {
-  saved = map_a().save()
+  saved = pallet_map().save()
   version = each(0, 2, 256, 0xffff_ffff)
   expect OccupancyMap.load(
-    saved_form(defaults, saved[36..saved.size - 4], version)
+    saved_form(saved_defaults, saved[36..saved.size - 4], version)
   ) fails :unknown_version
   expect OccupancyMap.load(saved_form([], [], version)) fails :unknown_version
 }
 
 test "a hand-made bad setting is refused" {
   (place, bad) = each((0, 0), (0, 1_000_001), (1, -1), (2, 259), (3, 0), (4, -128), (4, 0), (5, 0))
-  var settings = copy defaults
+  var settings = copy saved_defaults
   settings[place] = bad
-  expect OccupancyMap.load(saved_form(settings, unknown)) fails :damaged
-}
-
-// A root that's unknown except for the cube that begins at the origin, `depth` splits down.
-fn root_with(cube: [u8], depth: Int) -> List<u8> {
-  others = List.filled(7, copy unknown).join([])
-  concat([
-    [1],
-    others,
-    List.filled(depth - 1, u8(1)),
-    cube,
-    List.filled(depth - 1, others).join([]),
-  ])
-}
-
-pub fn load_cube(cube: [u8], depth: Int, cell_size: Int = 100) -> OccupancyMap {
-  OccupancyMap.load(saved_form([cell_size] + defaults[1..], root_with(cube, depth)))
+  expect OccupancyMap.load(saved_form(settings, unknown_cube)) fails :damaged
 }
 
 test "hand-made cubes that saving could give are accepted" {
-  expect evidence(load_cube([0, 6], 29), [-1, 0, 799, 800]) == [none, 6, 6, none]
-  expect evidence(load_cube([0, 0xfd], 28), [1599, 1600]) == [-3, none]
-  expect evidence(load_cube([2, 0, 6, 255, 0xfd, 254, 0xfd], 29), [0, 100]) == [6, -3]
+  expect evidence_at_mm(load_cube([0, 6], 29), [-1, 0, 799, 800]) == [none, 6, 6, none]
+  expect evidence_at_mm(load_cube([0, 0xfd], 28), [1599, 1600]) == [-3, none]
+  expect evidence_at_mm(load_cube([2, 0, 6, 255, 0xfd, 254, 0xfd], 29), [0, 100]) == [6, -3]
 }
 
 test "hand-made cubes that saving could never give are refused" {
@@ -184,7 +142,7 @@ test "hand-made cubes that saving could never give are refused" {
 }
 
 test "splits without end are refused" {
-  expect OccupancyMap.load(saved_form(defaults, List.filled(100_000, u8(1)))) fails :damaged
+  expect OccupancyMap.load(saved_form(saved_defaults, List.filled(100_000, u8(1)))) fails :damaged
 }
 
 test "a hand-made cell that has no position is refused" {
@@ -201,30 +159,27 @@ test "a hand-made cell that has no position is refused" {
   expect OccupancyMap.load(grid.save()) fails :damaged
 }
 
-// The map in which every cell of a millimeter has this evidence.
-pub fn whole_world(total: Int) -> OccupancyMap {
-  OccupancyMap.load(saved_form([1] + defaults[1..], [0, u8.wrap(total)]))
-}
-
 test "a few bytes can describe all of space" {
   var map = whole_world(-1)
   expect map.save().size == 42 and map.box_state(least, most) == :free
 
-  _ = map.add_scan(at(0), [at(1)])
-  expect evidence(OccupancyMap.load(map.save()), [-1, 0, 1, 2]) == [-1, -2, 2, -1]
+  _ = map.add_scan(at_mm(0), [at_mm(1)])
+  expect evidence_at_mm(OccupancyMap.load(map.save()), [-1, 0, 1, 2]) == [-1, -2, 2, -1]
 }
 
 test "a part has the box's cells, up to its faces, and no others" {
-  short = OccupancyMap.load(map_a().save_part(point(1999, 99, 99), point(1000, 0, 0)))
-  expect evidence(short, [950, 1050, 1950, 2050]) == [none, -1, -1, none]
-  expect short.first_obstacle(at(1050), at(3000)) == Obstacle { center: at(2050), state: :unknown }
+  short = OccupancyMap.load(pallet_map().save_part(point(1999, 99, 99), point(1000, 0, 0)))
+  expect evidence_at_mm(short, [950, 1050, 1950, 2050]) == [none, -1, -1, none]
+  expect short.first_obstacle(at_mm(1050), at_mm(3000))
+    == Obstacle { center: at_mm(2050), state: :unknown }
 
-  long = OccupancyMap.load(map_a().save_part(point(2000, 99, 99), point(1000, 0, 0)))
-  expect long.first_obstacle(at(1050), at(3000)) == Obstacle { center: at(2050), state: :occupied }
+  long = OccupancyMap.load(pallet_map().save_part(point(2000, 99, 99), point(1000, 0, 0)))
+  expect long.first_obstacle(at_mm(1050), at_mm(3000))
+    == Obstacle { center: at_mm(2050), state: :occupied }
 }
 
 test "a part with no known cell is a new map" {
-  expect map_a().save_part(point(5000, 0, 0), point(6000, 99, 99)) == new_map().save()
+  expect pallet_map().save_part(point(5000, 0, 0), point(6000, 99, 99)) == new_map().save()
 }
 
 test "a part of a vast cube only divides it along the box's faces" {
