@@ -1,4 +1,4 @@
-// Clearing a box. octree.tests and extremes.tests compare that with the model.
+// Clearing a box. histories.tests and extremes.tests compare that with the model.
 
 import ./fixtures {
   at_cell, at_mm, evidence_at_mm, joined, least, load_cube, most, new_map, pallet_map, scanned_to,

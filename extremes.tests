@@ -4,39 +4,26 @@
 import random
 
 import ./fixtures { least, max_coordinate, min_coordinate, most }
-import ./octree { OccupancyMap, Settings }
+import ./octree { Settings }
 import ./src/grid { CellSize, Point }
-import ./src/model { Grid, nearest_point, point }
+import ./src/model { nearest_point, point }
+import ./twin { Twin }
 
 // The middle of one edge of all space.
 const far_edge = point(max_coordinate, min_coordinate, 0)
 
 fn draw_coordinate(edit rng: random.Rng) -> Int { rng.between(min_coordinate, max_coordinate) }
 
-// A map and its model, which are given the same scans in the cells around an anchor.
-type Trial { map: OccupancyMap, grid: Grid, anchor: Point, rng: random.Rng }
+// Draws scans and queries for a twin, in the cells around an anchor.
+type Trial { twin: Twin, cell_size: Int, anchor: Point, rng: random.Rng }
 
 fn Trial.new(settings: Settings, anchor: Point, seed: u64) -> Trial {
-  grid = Grid {
-    size: settings.cell_size,
-    range: settings.range,
-    hit: settings.hit_weight,
-    pass: settings.pass_weight,
-    lowest: settings.min_evidence,
-    highest: settings.max_evidence,
-  }
-
-  Trial { map: OccupancyMap(settings), grid, anchor, rng: random.new(seed) }
-}
-
-fn Trial.scan(edit self, sensor: Point, points: [Point]) {
-  expect @map.add_scan(sensor, points) == @grid.count_out_of_range(sensor, points)
-  @grid.add_scan(sensor, points)
+  Trial { twin: Twin(settings), cell_size: settings.cell_size, anchor, rng: random.new(seed) }
 }
 
 // The point that's so many cells from the anchor, or as near to that as a position can be.
 fn Trial.from_anchor(self, x: Int, y: Int, z: Int) -> Point {
-  size = @grid.size
+  size = @cell_size
   nearest_point(@anchor.x + x * size, @anchor.y + y * size, @anchor.z + z * size)
 }
 
@@ -46,7 +33,7 @@ fn Trial.clear_room(edit self) {
   for y in -8..=8 {
     for z in -8..=8 {
       wall = if @anchor.x < 0 { 9 } else { -9 }
-      @scan(@from_anchor(-wall, y, z), [@from_anchor(wall, y, z)])
+      @twin.add_scan(@from_anchor(-wall, y, z), [@from_anchor(wall, y, z)])
     }
   }
 }
@@ -54,7 +41,7 @@ fn Trial.clear_room(edit self) {
 // Most of these are on a face, just beside one or at a center, so that lines often meet an edge
 // exactly or only just miss it.
 fn Trial.near_coordinate(edit self, anchor: Int) -> Int {
-  size = @grid.size
+  size = @cell_size
   offsets = [-1, 0, 0, 1, size / 2, @rng.below(size)]
   (anchor.floor_div(size) + @rng.between(-10, 10)) * size + offsets[@rng.below(offsets.size)]
 }
@@ -76,25 +63,6 @@ fn Trial.any_point(edit self) -> Point {
   point(@wild_coordinate(), @wild_coordinate(), @wild_coordinate())
 }
 
-fn Trial.compare_queries(self, a: Point, b: Point) {
-  expect @map.box_state(a, b) == @grid.box_state(a, b)
-  expect @map.first_obstacle(a, b).map(found => (found.center, found.state))
-    == @grid.first_obstacle(a, b)
-  expect @map.frontier(a, b) == @grid.frontier(a, b)
-  expect @map.occupied_cells(a, b) == @grid.occupied_cells(a, b)
-  expect @map.save_part(a, b) == @grid.cropped(a, b).save()
-}
-
-// A stray cell that only the library knew of would show in one of the two lists.
-fn Trial.compare_everything(self) {
-  for cell, total in @grid.evidence {
-    expect @map.evidence_at(@grid.center(cell)).map(found => Int(found)) == total
-  }
-
-  @compare_queries(least, most)
-  expect @map.save() == @grid.save()
-}
-
 fn Trial.run(edit self) {
   @clear_room()
   for round in 0..6 {
@@ -102,23 +70,23 @@ fn Trial.run(edit self) {
     points = List.filled_by(@rng.between(1, 6), _ => @any_point())
 
     // Repeats take heavy weights to their bounds.
-    for _ in 0..@rng.between(1, 3) { @scan(sensor, points) }
-    if round == 3 { @map = OccupancyMap.load(@map.save()) }
-    @compare_queries(sensor, points[0])
+    for _ in 0..@rng.between(1, 3) { @twin.add_scan(sensor, points) }
+    if round == 3 { @twin.reload() }
+    @twin.compare_queries(sensor, points[0])
     for _ in 0..2 {
       (a, b) = (@near_point(), @any_point())
-      @compare_queries(a, b)
+      @twin.compare_queries(a, b)
     }
   }
 
-  @compare_everything()
+  @twin.compare_everything()
 }
 
 // These all start at the anchor, so that two trials know some of the same cells.
 fn Trial.add_rays(edit self) {
   for _ in 0..6 {
     points = List.filled_by(6, _ => @any_point())
-    for _ in 0..@rng.between(1, 3) { @scan(@anchor, points) }
+    for _ in 0..@rng.between(1, 3) { @twin.add_scan(@anchor, points) }
   }
 }
 
@@ -170,9 +138,8 @@ test "maps with any weights join as the model's do" (
   var other = Trial(settings_for(size, 10 * size, theirs), anchor, ~seed)
   trial.add_rays()
   other.add_rays()
-  trial.map.join(other.map)
-  trial.grid.join(other.grid)
-  trial.compare_everything()
+  trial.twin.join(other.twin)
+  trial.twin.compare_everything()
 }
 
 test "boxes that are cleared between scans give the model's answers" (
@@ -184,11 +151,10 @@ test "boxes that are cleared between scans give the model's answers" (
   for _ in 0..2 {
     trial.add_rays()
     (a, b) = (trial.any_point(), trial.any_point())
-    trial.map.clear_box(a, b)
-    trial.grid.clear_box(a, b)
+    trial.twin.clear_box(a, b)
   }
 
-  trial.compare_everything()
+  trial.twin.compare_everything()
 }
 
 test "the longest rays in the largest cells give the model's answers" {
@@ -201,7 +167,7 @@ test "the longest rays in the largest cells give the model's answers" {
     point(-1 << 30, 1 << 30, -1 << 30),
     point(max_coordinate, 0, 0),
   ]
-  trial.scan(sensor, ends)
-  for end in ends { trial.compare_queries(sensor, end) }
-  trial.compare_everything()
+  trial.twin.add_scan(sensor, ends)
+  for end in ends { trial.twin.compare_queries(sensor, end) }
+  trial.twin.compare_everything()
 }

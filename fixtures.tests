@@ -2,7 +2,7 @@
 
 import ./octree { OccupancyMap, Settings, default_settings }
 import ./src/grid { Point }
-import ./src/model { point, saved_form }
+import ./src/model { Near, point, saved_form }
 
 pub const min_coordinate = -2_147_483_648
 pub const max_coordinate = 2_147_483_647
@@ -22,6 +22,12 @@ pub fn at_mm(x: Int) -> Point { point(x, 50, 50) }
 pub fn evidence_at_mm(map: OccupancyMap, xs: [Int]) -> List<Int?> {
   xs.map(x => map.evidence_at(at_mm(x)).map(total => Int(total)))
 }
+
+// The points of a generated scan.
+pub type FewPoints = List<Near> where it.size <= 5
+
+// A generated cell size or weight. Small weights reach their bounds quickly.
+pub type Small = i32 where 1 <= it <= 3
 
 // Each of these differs from its default.
 pub const fine_settings = Settings {

@@ -1,4 +1,4 @@
-// Joining two maps. octree.tests and extremes.tests compare that with the model.
+// Joining two maps. histories.tests and extremes.tests compare that with the model.
 
 import ./fixtures {
   at_mm, evidence_at_mm, joined, least, most, new_map, pallet_map, wall_map, whole_world,

@@ -1,5 +1,8 @@
-import ./fixtures { at_cell, fine_settings, least, most, new_map }
-import ./src/model { Grid, Near, point }
+// Examples of the settings, scans and queries. histories.tests and extremes.tests compare those
+// with the model.
+
+import ./fixtures { FewPoints, Small, at_cell, fine_settings, least, most, new_map }
+import ./src/model { Near, point }
 
 test "each setting that's out of range is named" {
   good = default_settings()
@@ -229,154 +232,6 @@ test "past the last position there's only unknown space" {
   }
 
   expect map.frontier(point(0, 0, 0), point(most.x, 0, 0)) == [point(most.x, 0, 0)]
-}
-
-// A few rays seldom make a cube uniform. So a step can also hit every cell of a box or sweep one
-// with rays, and the box's faces are mostly on those of blocks. These are counted in cells.
-type Step = rays(Near, FewPoints) | fill(Corner, Corner) | sweep(Corner, Corner)
-type FewPoints = List<Near> where it.size <= 5
-
-table Face  | index: Int {
-  far_below | -8
-  below     | -1
-  above     | 0
-  inside    | 3
-  far_above | 7
-}
-
-data Corner { x: Face, y: Face, z: Face }
-
-fn Corner.point(self, size: Int) -> Point {
-  point(@x.index * size, @y.index * size, @z.index * size)
-}
-
-fn Step.scans(self, size: Int) -> List<(Point, List<Point>)> {
-  match self {
-    :rays(sensor, ends) => [(sensor.point(), ends.map(end => end.point()))]
-    :fill(a, b) => corners_between(a.point(size), b.point(size), size).map(end => (end, [end]))
-    :sweep(a, b) => {
-      (first, last) = (a.point(size), b.point(size))
-      corners_between(first, Point { ..last, x: first.x }, size)
-        .map(from => (from, [Point { ..from, x: last.x + i32(size) }]))
-    }
-  }
-}
-
-fn corners_between(a: Point, b: Point, size: Int) -> List<Point> {
-  model.box_cells(a, b, size).map(cell => point(cell.x * size, cell.y * size, cell.z * size))
-}
-
-// Small weights reach their bounds quickly.
-type Small = i32 where 1 <= it <= 3
-type Steps = List<Step> where it.size <= 5
-
-data History { size: Small, is_short_range: Bool, hit: Small, floor: Small, steps: Steps }
-
-// Plays the same scans into the library and the model.
-fn History.play(self) -> (OccupancyMap, Grid) {
-  (size, range) = (@size, i32(if @is_short_range { 10 } else { 100 }))
-  var map = OccupancyMap(Settings {
-    cell_size: size,
-    range,
-    hit_weight: @hit,
-    pass_weight: 1,
-    min_evidence: -@floor,
-    max_evidence: 2,
-  })
-
-  var grid = Grid { size, range, hit: @hit, pass: 1, lowest: -@floor, highest: 2 }
-
-  // Every history starts from some free space that has merged, so that queries are often clear.
-  start = Step.sweep(
-    Corner { x: :far_below, y: :far_below, z: :above },
-    Corner { x: :far_above, y: :far_above, z: :far_above },
-  )
-  for step in [start] + @steps {
-    for (sensor, points) in step.scans(size) {
-      _ = map.add_scan(sensor, points)
-      grid.add_scan(sensor, points)
-    }
-  }
-
-  (map, grid)
-}
-
-// The corners of a box with a margin around all that a History can touch.
-fn History.bounds(self) -> (Point, Point) {
-  reach = 10 * @size + 4
-  (point(-reach, -reach, -reach), point(reach, reach, reach))
-}
-
-test "every cell has the model's evidence" (history: History) {
-  (map, grid) = history.play()
-  (low, high) = history.bounds()
-  for corner in corners_between(low, high, grid.size) {
-    expect map.evidence_at(corner).map(total => Int(total))
-      == grid.evidence.get(model.cell_at(corner, grid.size))
-  }
-}
-
-test "a box has the model's state" (history: History, boxes: [(Near, Near)]) {
-  (map, grid) = history.play()
-  for (a, b) in boxes {
-    expect map.box_state(a.point(), b.point()) == grid.box_state(a.point(), b.point())
-  }
-}
-
-test "a line has the model's first obstacle" (history: History, lines: [(Near, Near)]) {
-  (map, grid) = history.play()
-  for (a, b) in lines {
-    expect map.first_obstacle(a.point(), b.point()).map(found => (found.center, found.state))
-      == grid.first_obstacle(a.point(), b.point())
-  }
-}
-
-test "the frontier is the model's" (history: History, a: Near, b: Near) {
-  (map, grid) = history.play()
-  expect map.frontier(least, most) == grid.frontier(least, most)
-  expect map.frontier(a.point(), b.point()) == grid.frontier(a.point(), b.point())
-}
-
-test "the occupied cells are the model's" (history: History, a: Near, b: Near) {
-  (map, grid) = history.play()
-  expect map.occupied_cells(least, most) == grid.occupied_cells(least, most)
-  expect map.occupied_cells(a.point(), b.point()) == grid.occupied_cells(a.point(), b.point())
-}
-
-test "the saved bytes are the model's" (history: History) {
-  (map, grid) = history.play()
-  expect map.save() == grid.save()
-}
-
-test "a saved part is the model's" (history: History, a: Near, b: Near, c: Corner, d: Corner) {
-  (map, grid) = history.play()
-  for (from, to) in [(a.point(), b.point()), (c.point(grid.size), d.point(grid.size))] {
-    expect map.save_part(from, to) == grid.cropped(from, to).save()
-  }
-}
-
-test "a loaded map is the saved one" (history: History) {
-  (map, _) = history.play()
-  loaded = OccupancyMap.load(map.save())
-  expect loaded.settings() == map.settings() and loaded.tree.root == map.tree.root
-}
-
-test "a joined map is the model's" (first: History, second: History) {
-  var (map, grid) = first.play()
-  (other, other_grid) = History { ..second, size: first.size }.play()
-  map.join(other)
-  grid.join(other_grid)
-  expect map.save() == grid.save()
-}
-
-test "a cleared map is the model's" (history: History, a: Near, b: Near, c: Corner, d: Corner) {
-  var (map, grid) = history.play()
-  boxes = [(a.point(), b.point()), (c.point(grid.size), d.point(grid.size)), (least, most)]
-  for (from, to) in boxes {
-    map.clear_box(from, to)
-    grid.clear_box(from, to)
-    expect map.save() == grid.save()
-  }
 }
 
 test "merging changes no list, or its order" {

@@ -1,4 +1,5 @@
-// Saving a map and loading it again. octree.tests and extremes.tests compare those with the model.
+// Saving a map and loading it again. histories.tests and extremes.tests compare those with the
+// model.
 
 import codec
 
