@@ -1,8 +1,8 @@
 // Clearing a box. histories.tests and extremes.tests compare that with the model.
 
 import ./fixtures {
-  at_cell, at_mm, evidence_at_mm, joined, least, load_cube, most, new_map, pallet_map, scanned_to,
-  wall_map, whole_world,
+  at_cell, at_mm, evidence_at_mm, fine_settings, joined, least, load_cube, most, new_map,
+  pallet_map, scanned_to, wall_map, whole_world, world_with_unknown_eighth,
 }
 import ./octree { Obstacle, OccupancyMap, Settings, default_settings }
 import ./src/grid { Point }
@@ -141,4 +141,24 @@ test "a box inside a vast occupied cube is cleared up to its faces" {
   map = cleared(whole_world(6), low, high)
   expect map.box_state(low, high) == :free
   expect map.occupied_cells(point(-4, 0, 4), point(41, 51, 61)).size == 46 * 52 * 58 - 44 * 50 * 56
+}
+
+test "an eighth of space that's cleared stays one cube, and both lists show it" {
+  map = cleared(whole_world(3), point(0, 0, 0), most)
+  expect map.save().size == 57
+
+  (from, to) = (point(-2, 5, 5), point(most.x, 5, 5))
+  expect map.occupied_cells(from, to) == [from, point(-1, 5, 5)]
+  expect map.frontier(from, to) == [to]
+}
+
+test "clearing all of space after a scan and a vast join frees only the hit" {
+  var map = OccupancyMap(Settings { ..fine_settings, cell_size: 1, range: 30_000 })
+  _ = map.add_scan(point(-2, 0, 0), [point(1, 0, 0)])
+  map.join(world_with_unknown_eighth())
+  places = [-3, -1, 0, 1, 2].map(x => point(x, 0, 0))
+  expect places.map(place => map.evidence_at(place)) == [-1, -1, -2, 5, none]
+
+  map.clear_box(least, most)
+  expect places.map(place => map.evidence_at(place)) == [-1, -1, -2, -1, none]
 }

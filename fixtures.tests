@@ -81,3 +81,10 @@ pub fn load_cube(cube: [u8], depth: Int, cell_size: Int = 100) -> OccupancyMap {
 
 // The map in which every cell of a millimeter has this evidence.
 pub fn whole_world(total: Int) -> OccupancyMap { load_root([0, u8.wrap(total)], cell_size: 1) }
+
+// The map whose cells of a millimeter are unknown if x, y and z are all 0 or more, and
+// otherwise -1.
+pub fn world_with_unknown_eighth() -> OccupancyMap {
+  free_cube: List<u8> = [0, 0xff]
+  load_root(concat([[1], List.filled(7, free_cube).join([]), unknown_cube]), cell_size: 1)
+}

@@ -1,7 +1,10 @@
 // Examples of the settings, scans and queries. histories.tests and extremes.tests compare those
 // with the model.
 
-import ./fixtures { FewPoints, Small, at_cell, fine_settings, least, most, new_map }
+import ./fixtures {
+  FewPoints, Small, at_cell, at_mm, evidence_at_mm, fine_settings, least, most, new_map,
+  world_with_unknown_eighth,
+}
 import ./src/model { Near, point }
 
 test "each setting that's out of range is named" {
@@ -70,6 +73,12 @@ test "a point just past the range is a hit if its cell's center is within it" {
   var map = new_map()
   seen = point(30_099, 99, 99)
   expect map.add_scan(point(0, 0, 0), [seen]) == 0 and map.evidence_at(seen) == 3
+}
+
+test "the shortest range reaches a point in the next cell, and each point past it is counted" {
+  var map = OccupancyMap(Settings { ..default_settings(), range: 1 })
+  expect map.add_scan(at_mm(99), [at_mm(100), at_mm(101), at_mm(101)]) == 2
+  expect evidence_at_mm(map, [50, 150, 250]) == [-1, 3, none]
 }
 
 const false_reading = Point { x: 65_535, y: 50, z: 50 }
@@ -201,6 +210,14 @@ test "a line stops at the first cell that's occupied or unknown" {
   expect map.first_obstacle(at_cell(0), at_cell(0)) == none
 }
 
+test "a line of no length stops in its own cell, unless that's free" {
+  var map = new_map()
+  _ = map.add_scan(at_mm(50), [at_mm(2050)])
+  (hit, behind) = (point(2001, 0, 99), point(-1, 0, 0))
+  expect map.first_obstacle(hit, hit) == Obstacle { center: at_mm(2050), state: :occupied }
+  expect map.first_obstacle(behind, behind) == Obstacle { center: at_mm(-50), state: :unknown }
+}
+
 test "a line can't slip through a diagonal wall" {
   var map = cleared_room()
   wall = List.filled_by(21, i => at_cell(i - 10, 11 - i))
@@ -232,6 +249,27 @@ test "past the last position there's only unknown space" {
   }
 
   expect map.frontier(point(0, 0, 0), point(most.x, 0, 0)) == [point(most.x, 0, 0)]
+}
+
+test "a cell that shares only an edge with unknown space isn't on the frontier" {
+  map = world_with_unknown_eighth()
+  expect map.frontier(point(-1, -1, -1), point(0, 0, 0))
+    == [point(0, 0, -1), point(0, -1, 0), point(-1, 0, 0)]
+  expect map.frontier(point(-1, -1, least.z + 1), point(-1, -1, most.z - 1)) == []
+}
+
+test "one unknown cell at its corner makes a vast box unknown" {
+  map = world_with_unknown_eighth()
+  expect map.box_state(least, Point { ..most, z: -1 }) == :free
+  expect map.box_state(least, point(0, 0, 0)) == :unknown
+}
+
+test "a list goes through its blocks in Morton order" {
+  var map = new_map()
+  (far, below) = (point(1650, 50, 50), point(1650, 50, -50))
+  (along_x, along_y, along_z) = (point(850, 50, 50), point(50, 850, 50), point(50, 50, 850))
+  _ = map.add_scan(at_mm(50), [far, along_z, along_y, along_x, below])
+  expect map.occupied_cells(least, most) == [below, along_x, along_y, along_z, far]
 }
 
 test "merging changes no list, or its order" {

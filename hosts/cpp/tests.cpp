@@ -15,6 +15,7 @@
 
 using octree::OccupancyMap;
 using octree::Point;
+using octree::Settings;
 using octree::State;
 using Evidence = decltype(OccupancyMap().evidence_at({}));
 
@@ -23,9 +24,7 @@ static bool same(Point a, Point b) { return a.x == b.x && a.y == b.y && a.z == b
 static bool is_unknown(Evidence found) { return !found.is_known && found.value == 0; }
 static bool is_known_as(Evidence found, int value) { return found.is_known && found.value == value; }
 
-static std::string refusal(std::int32_t octree::Settings::*field) {
-  auto settings = octree::default_settings();
-  settings.*field = 0;
+static std::string refusal(const Settings &settings) {
   try {
     OccupancyMap map(settings);
   } catch (const std::invalid_argument &error) {
@@ -34,14 +33,25 @@ static std::string refusal(std::int32_t octree::Settings::*field) {
   return "accepted";
 }
 
+static Settings with_zero(std::int32_t Settings::*field,
+                          Settings settings = octree::default_settings()) {
+  settings.*field = 0;
+  return settings;
+}
+
 static void bad_settings_throw() {
-  using octree::Settings;
-  CHECK(refusal(&Settings::cell_size) == "cell_size must be from 1 to 1,000,000");
-  CHECK(refusal(&Settings::range) == "range must be positive");
-  CHECK(refusal(&Settings::hit_weight) == "hit_weight must be from 1 to 127");
-  CHECK(refusal(&Settings::pass_weight) == "pass_weight must be from 1 to 127");
-  CHECK(refusal(&Settings::min_evidence) == "min_evidence must be from -127 to -1");
-  CHECK(refusal(&Settings::max_evidence) == "max_evidence must be from 1 to 127");
+  CHECK(refusal(with_zero(&Settings::cell_size)) == "cell_size must be from 1 to 1,000,000");
+  CHECK(refusal(with_zero(&Settings::range)) == "range must be positive");
+  CHECK(refusal(with_zero(&Settings::hit_weight)) == "hit_weight must be from 1 to 127");
+  CHECK(refusal(with_zero(&Settings::pass_weight)) == "pass_weight must be from 1 to 127");
+  CHECK(refusal(with_zero(&Settings::min_evidence)) == "min_evidence must be from -127 to -1");
+  CHECK(refusal(with_zero(&Settings::max_evidence)) == "max_evidence must be from 1 to 127");
+}
+
+static void the_first_bad_setting_is_named() {
+  CHECK(refusal(Settings{}) == "cell_size must be from 1 to 1,000,000");
+  CHECK(refusal(with_zero(&Settings::pass_weight, with_zero(&Settings::min_evidence))) ==
+        "pass_weight must be from 1 to 127");
 }
 
 static void a_map_reports_its_settings() {
@@ -181,6 +191,21 @@ static void a_saved_map_loads_back() {
   CHECK(is_known_as(loaded.evidence_at({2050, 50, 50}), 6));
   CHECK(is_known_as(map.evidence_at({2050, 50, 50}), 3));
   CHECK(is_unknown(loaded.evidence_at({2150, 50, 50})));
+}
+
+static void a_pointer_is_read_only_up_to_its_count_and_is_not_kept() {
+  const Point points[] = {{2050, 50, 50}, {50, 2050, 50}};
+  OccupancyMap map;
+  CHECK(map.add_scan({50, 50, 50}, points, 1) == 0);
+  CHECK(map.add_scan({50, 50, 50}, nullptr, 0) == 0);
+  const Bytes saved = map.save();
+  CHECK(saved == scanned(2050, 1).save());
+
+  Bytes buffer = saved;
+  buffer.resize(saved.size() + 10);
+  const auto loaded = OccupancyMap::load(buffer.data(), saved.size());
+  std::fill(buffer.begin(), buffer.end(), 0);
+  CHECK(loaded.save() == saved);
 }
 
 static bool is_refused(const Bytes &bytes, octree::LoadError::Reason reason, std::string message) {
@@ -339,6 +364,7 @@ static void every_call_fits_the_promised_stack() {
 
 int main() {
   bad_settings_throw();
+  the_first_bad_setting_is_named();
   a_map_reports_its_settings();
   a_hit_outweighs_passing_rays();
   a_false_reading_stops_at_a_wall();
@@ -350,6 +376,7 @@ int main() {
   a_line_stops_where_space_is_not_free();
   the_frontier_is_free_space_beside_unknown();
   a_saved_map_loads_back();
+  a_pointer_is_read_only_up_to_its_count_and_is_not_kept();
   bad_bytes_throw_their_reason();
   changed_bytes_are_refused_or_are_another_map();
   maps_can_be_joined();
