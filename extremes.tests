@@ -27,9 +27,9 @@ fn Trial.from_anchor(self, x: Int, y: Int, z: Int) -> Point {
   nearest_point(@anchor.x + x * size, @anchor.y + y * size, @anchor.z + z * size)
 }
 
-// Clears a room with a wall at one end. Unless the end of the range cuts it short, it has a whole
+// Scans a room with a wall at one end. Unless the end of the range cuts it short, it has a whole
 // block in it, which merges.
-fn Trial.clear_room(edit self) {
+fn Trial.scan_room(edit self) {
   for y in -8..=8 {
     for z in -8..=8 {
       wall = if @anchor.x < 0 { 9 } else { -9 }
@@ -64,7 +64,7 @@ fn Trial.any_point(edit self) -> Point {
 }
 
 fn Trial.run(edit self) {
-  @clear_room()
+  @scan_room()
   for round in 0..6 {
     sensor = @near_point()
     points = List.filled_by(@rng.between(1, 6), _ => @any_point())

@@ -4,7 +4,7 @@ part of octree
 
 // Whether the space at a point is known to be clear. The next two rules use only this, the calls
 // and millimeters, so they can't share a mistake with the grid or the tree.
-spec fn OccupancyMap.is_cleared(self, point: Point) -> Bool {
+spec fn OccupancyMap.is_free_at(self, point: Point) -> Bool {
   @evidence_at(point) is some(total) and total < 0
 }
 
@@ -13,7 +13,7 @@ pub proof fn a_free_box_hides_nothing(map: OccupancyMap, a: Point, b: Point, poi
   require min(a.y, b.y) <= point.y <= max(a.y, b.y)
   require min(a.z, b.z) <= point.z <= max(a.z, b.z)
 
-  claim if map.box_state(a, b) == :free { map.is_cleared(point) }
+  claim if map.box_state(a, b) == :free { map.is_free_at(point) }
 }
 
 // The point is `share / whole` of the way along the line.
@@ -30,7 +30,7 @@ pub proof fn a_clear_line_hides_nothing(
   require (point.y - from.y) * whole == (to.y - from.y) * share
   require (point.z - from.z) * whole == (to.z - from.z) * share
 
-  claim if map.first_obstacle(from, to) is none { map.is_cleared(point) }
+  claim if map.first_obstacle(from, to) is none { map.is_free_at(point) }
 
   no_point_is_missed(
     Line { from, to, cell_size: map.cell_size },
@@ -81,7 +81,7 @@ proof fn cells_decide_the_list(map: OccupancyMap, a: [Point], b: [Point]) {
 }
 
 pub proof fn equal_evidence_gives_equal_bytes(a: OccupancyMap, b: OccupancyMap) {
-  require a.settings() == b.settings()
+  require a.has_settings_of(b)
   require every point: Point { a.evidence_at(point) == b.evidence_at(point) }
 
   claim a.save() == b.save()
@@ -100,7 +100,7 @@ pub proof fn a_part_says_nothing_of_the_rest(
   from: Point,
   to: Point,
 ) {
-  require a.settings() == b.settings()
+  require a.has_settings_of(b)
   require every cell: Cell {
     if a.box_has(from, to, cell) { a.tree.holds(cell) == b.tree.holds(cell) }
   }
@@ -159,7 +159,7 @@ pub proof fn joining_again_changes_nothing(a: OccupancyMap, b: OccupancyMap) {
 }
 
 pub proof fn either_order_joins_alike(a: OccupancyMap, b: OccupancyMap) {
-  require a.settings() == b.settings()
+  require a.has_settings_of(b)
 
   claim a.joined(b) == b.joined(a)
 

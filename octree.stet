@@ -76,6 +76,10 @@ spec fn OccupancyMap.has_settings(self, settings: Settings) -> Bool {
     and @weights.highest == settings.max_evidence
 }
 
+spec fn OccupancyMap.has_settings_of(self, other: OccupancyMap) -> Bool {
+  @cell_size == other.cell_size and @range == other.range and @weights == other.weights
+}
+
 // Makes a map in which all space is unknown.
 export fn OccupancyMap.new(settings: Settings) -> OccupancyMap fails BadSetting {
   claim succeeds
@@ -133,7 +137,7 @@ export fn OccupancyMap.add_scan(edit self, sensor: Point, points: [Point]) -> Si
       == @weights.updated((old @tree).holds(cell), scanner.mark(points, @cell_size, cell))
   }
 
-  claim @cell_size == old @cell_size and @range == old @range and @weights == old @weights
+  claim @has_settings_of(old self)
   claim result == points.count(point => not scanner.is_in_range(point, @cell_size))
 
   // Space that no ray crosses never becomes clear.
@@ -275,7 +279,7 @@ export fn OccupancyMap.save_part(self, corner: Point, opposite: Point) -> List<u
 }
 
 spec fn OccupancyMap.is_part_of(self, whole: OccupancyMap, corner: Point, opposite: Point) -> Bool {
-  @settings() == whole.settings() and every cell: Cell {
+  @has_settings_of(whole) and every cell: Cell {
     @tree.holds(cell)
       == if whole.box_has(corner, opposite, cell) { whole.tree.holds(cell) } else { none }
   }
@@ -310,7 +314,7 @@ pub type JoinError = cell_sizes_differ
 export fn OccupancyMap.join(edit self, other: OccupancyMap) fails JoinError {
   claim fails == (other.cell_size != old @cell_size)
   claim if fails { self == old self }
-  claim @cell_size == old @cell_size and @range == old @range and @weights == old @weights
+  claim @has_settings_of(old self)
   claim if succeeds {
     every cell: Cell {
       @weights.is_join_of(@tree.holds(cell), (old @tree).holds(cell), other.tree.holds(cell))
@@ -335,7 +339,7 @@ export fn OccupancyMap.join(edit self, other: OccupancyMap) fails JoinError {
 // its unknown cells stay unknown. A merged cube that's occupied is divided wherever a face of the
 // box cuts it, however vast the cube is.
 export fn OccupancyMap.clear_box(edit self, corner: Point, opposite: Point) {
-  claim @cell_size == old @cell_size and @range == old @range and @weights == old @weights
+  claim @has_settings_of(old self)
   claim every cell: Cell {
     is_freed = @box_has(corner, opposite, cell) and (old @tree).state(cell) == :occupied
     @tree.holds(cell) == if is_freed { -1 } else { (old @tree).holds(cell) }

@@ -166,9 +166,9 @@ test "a ray through a corner clears one of the cells that it only touches there"
   expect map.box_state(at_cell(0, 1), at_cell(0, 1)) == :unknown
 }
 
-// Clears the cells from -16 to 15 on each axis, which merge into eight cubes, and no others. The
-// cells that it hits are a wall at x = 16.
-fn cleared_room() -> OccupancyMap {
+// A map whose rays have freed the cells from -16 to 15 on each axis, and no others. Those merge
+// into eight cubes. The cells that were hit are a wall at x = 16.
+fn free_room() -> OccupancyMap {
   var map = new_map()
   for y in -16..16 {
     for z in -16..16 { _ = map.add_scan(at_cell(-16, y, z), [at_cell(16, y, z)]) }
@@ -182,7 +182,7 @@ test "nothing in a new map is free" (corner: Point, opposite: Point) {
 }
 
 test "a box is free up to the last millimeter of cleared space" {
-  map = cleared_room()
+  map = free_room()
   (low, high) = (point(-1600, -1600, -1600), point(1599, 1599, 1599))
   expect map.box_state(low, high) == :free and map.box_state(high, low) == :free
   expect map.box_state(low, Point { ..high, x: 1600 }) == :occupied
@@ -192,14 +192,14 @@ test "a box is free up to the last millimeter of cleared space" {
 }
 
 test "one hit in a merged cube blocks only the boxes that have it" {
-  var map = cleared_room()
+  var map = free_room()
   for _ in 0..2 { _ = map.add_scan(at_cell(3, 4, 5), [at_cell(3, 4, 5)]) }
   expect map.box_state(at_cell(-9, -9, -9), at_cell(3, 4, 5)) == :occupied
   expect map.box_state(at_cell(-9, -9, -9), at_cell(3, 4, 4)) == :free
 }
 
 test "a line stops at the first cell that's occupied or unknown" {
-  map = cleared_room()
+  map = free_room()
   expect map.first_obstacle(at_cell(-16, -16, -16), at_cell(15, 15, 15)) == none
   expect map.first_obstacle(at_cell(0), at_cell(99))
     == Obstacle { center: at_cell(16), state: :occupied }
@@ -219,7 +219,7 @@ test "a line of no length stops in its own cell, unless that's free" {
 }
 
 test "a line can't slip through a diagonal wall" {
-  var map = cleared_room()
+  var map = free_room()
   wall = List.filled_by(21, i => at_cell(i - 10, 11 - i))
   for hit in wall { _ = map.add_scan(hit, [hit]) }
   expect map.first_obstacle(at_cell(-5, -5), at_cell(5, 5))?.state == :occupied
@@ -233,7 +233,7 @@ test "an obstacle in an outermost cell is given by a point in that cell" {
 }
 
 test "a room's frontier is its surface, apart from where it has a wall" {
-  map = cleared_room()
+  map = free_room()
   expect map.frontier(least, most).size == 32 * 32 * 32 - 31 * 30 * 30
   expect map.frontier(at_cell(-15, -15, -15), at_cell(99, 14, 14)) == []
   expect map.frontier(at_cell(-16), at_cell(16)) == [at_cell(-16)]
@@ -273,10 +273,10 @@ test "a list goes through its blocks in Morton order" {
 }
 
 test "merging changes no list, or its order" {
-  merged = cleared_room()
+  merged = free_room()
 
   // Another ray gives some cells of each cube more evidence, but leaves every state as it was.
-  var split = cleared_room()
+  var split = free_room()
   for y in [-3, 3] {
     for z in [-3, 3] { _ = split.add_scan(at_cell(-16, y, z), [at_cell(16, y, z)]) }
   }

@@ -86,13 +86,13 @@ fn block_state(block: Block, box: CellBox) -> State {
 }
 
 spec fn is_worst_before(worst: State, block: Block, box: CellBox, x: Int, y: Int, z: Int) -> Bool {
-  covers = every cell: Cell {
+  none_is_worse = every cell: Cell {
     if box.has(cell) and cell.is_before(x, y, z) {
       severity(state_of(block.at(slot_of(cell)))) <= severity(worst)
     }
   }
 
-  covers
+  none_is_worse
     and (worst == :free
       or any cell: Cell { box.has(cell) and state_of(block.at(slot_of(cell))) == worst })
 }

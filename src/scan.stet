@@ -71,7 +71,7 @@ type Reach { center: Cell, radius_squared: Int }
 
 fn Reach.new(sensor: Sensor, cell_size: CellSize) -> Reach {
   claim result.center == cell_of(sensor.position, cell_size)
-  claim every cell: Cell { result.covers(cell) == sensor.reaches(cell, cell_size) }
+  claim every cell: Cell { result.encloses(cell) == sensor.reaches(cell, cell_size) }
 
   Reach {
     center: cell_of(sensor.position, cell_size),
@@ -79,10 +79,13 @@ fn Reach.new(sensor: Sensor, cell_size: CellSize) -> Reach {
   }
 }
 
-spec fn Reach.covers(self, cell: Cell) -> Bool { cell.distance_squared(@center) <= @radius_squared }
+spec fn Reach.encloses(self, cell: Cell) -> Bool {
+  cell.distance_squared(@center) <= @radius_squared
+}
 
+// `encloses`, in numbers that are wide enough to run.
 fn Reach.has(self, cell: Cell) -> Bool {
-  claim result == @covers(cell)
+  claim result == @encloses(cell)
 
   (x, y, z) = (i128(cell.x - @center.x), i128(cell.y - @center.y), i128(cell.z - @center.z))
   x * x + y * y + z * z <= @radius_squared
@@ -125,7 +128,7 @@ pub fn Scan.new(sensor: Sensor, points: [Point], cell_size: CellSize) -> Scan {
 
   for done, point in points {
     invariant every cell: Cell {
-      is_passed = reach.covers(cell)
+      is_passed = reach.encloses(cell)
         and any earlier in points[..done] { sensor.sees(points, cell_size, earlier, cell) }
       mark_in(blocks, cell)
         == if sensor.hits(points, cell_size, cell) {
@@ -146,7 +149,7 @@ pub fn Scan.new(sensor: Sensor, points: [Point], cell_size: CellSize) -> Scan {
 }
 
 fn Sensor.believes(self, point: Point, cell_size: CellSize, reach: Reach) -> Bool {
-  proved require every cell: Cell { reach.covers(cell) == @reaches(cell, cell_size) }
+  proved require every cell: Cell { reach.encloses(cell) == @reaches(cell, cell_size) }
 
   claim result == @is_in_range(point, cell_size)
 
@@ -211,7 +214,7 @@ inline fn mark_block(
   stops_at_hit: Bool,
 ) -> Bool {
   proved require reach.center == cell_of(walk.line.from, walk.line.cell_size)
-  proved require ends_in_reach == reach.covers(walk.last)
+  proved require ends_in_reach == reach.encloses(walk.last)
 
   claim walk.line == old walk.line
   claim is_marked_between(old walk, walk, old marks, marks, reach, stops_at_hit)
@@ -219,7 +222,7 @@ inline fn mark_block(
     or (stops_at_hit
       and corner_of(walk.cell) == corner_of(old walk.cell)
       and marks[slot_of(walk.cell)] == :hit)
-    or every cell: Cell { not (walk.has_ahead(cell) and reach.covers(cell)) }
+    or every cell: Cell { not (walk.has_ahead(cell) and reach.encloses(cell)) }
   claim if result and not (old walk).is_done() { walk.steps_left() < (old walk).steps_left() }
 
   corner = corner_of(walk.cell)

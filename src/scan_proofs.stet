@@ -7,7 +7,7 @@ spec fn has_only_corners(blocks: Map<Cell, Marks>) -> Bool {
 }
 
 spec fn passes(ray: Line, reach: Reach, cell: Cell) -> Bool {
-  ray.crosses(cell) and reach.covers(cell) and cell != cell_of(ray.to, ray.cell_size)
+  ray.crosses(cell) and reach.encloses(cell) and cell != cell_of(ray.to, ray.cell_size)
 }
 
 spec fn with_pass(before: Mark, is_passed: Bool) -> Mark {

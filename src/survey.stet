@@ -33,22 +33,22 @@ pub fn frontier(tree: Tree, box: CellBox) -> List<Cell> {
   claim is_ordered(result)
 
   var found = List<Cell>()
-  parts = parts_to_search(tree, box, :frontier)
-  for done, part in parts {
+  pieces = pieces_to_search(tree, box, :frontier)
+  for done, piece in pieces {
     invariant is_ordered(found)
     invariant every cell: Cell {
-      found.has(cell) == (is_in_any(parts[..done], cell) and is_on_frontier(tree, cell))
+      found.has(cell) == (is_in_any(pieces[..done], cell) and is_on_frontier(tree, cell))
     }
 
-    around = Surroundings(tree, corner_of(part.low))
+    around = Surroundings(tree, corner_of(piece.low))
     prove every cell: Cell {
-      if part.has(cell) { around.shows_frontier(cell) == is_on_frontier(tree, cell) }
+      if piece.has(cell) { around.shows_frontier(cell) == is_on_frontier(tree, cell) }
     } by {
       surroundings_are_enough(tree, around, cell)
     }
 
     if around.may_have_frontier() {
-      add_cells(edit found, part, cell => around.is_frontier(cell))
+      add_cells(edit found, piece, cell => around.is_frontier(cell))
     }
   }
 
@@ -63,15 +63,15 @@ pub fn occupied(tree: Tree, box: CellBox) -> List<Cell> {
   claim is_ordered(result)
 
   var found = List<Cell>()
-  parts = parts_to_search(tree, box, :occupied)
-  for done, part in parts {
+  pieces = pieces_to_search(tree, box, :occupied)
+  for done, piece in pieces {
     invariant is_ordered(found)
     invariant every cell: Cell {
-      found.has(cell) == (is_in_any(parts[..done], cell) and tree.state(cell) == :occupied)
+      found.has(cell) == (is_in_any(pieces[..done], cell) and tree.state(cell) == :occupied)
     }
 
-    leaf = tree.leaf_at(part.low)
-    add_cells(edit found, part, cell => state_of(leaf.at(cell)) == :occupied)
+    leaf = tree.leaf_at(piece.low)
+    add_cells(edit found, piece, cell => state_of(leaf.at(cell)) == :occupied)
   }
 
   found
@@ -161,41 +161,41 @@ fn has_unknown_beyond(tree: Tree, box: CellBox, cube: CellBox, face: Face) -> Bo
 
 // The box's share of each block that may have a cell of this kind. A merged cube is cut into blocks
 // too, so that merging doesn't even change the order of a list, but only where it has such a cell.
-fn parts_to_search(tree: Tree, box: CellBox, kind: Kind) -> List<CellBox> {
-  claim every part in result { is_part_of(part, box) }
+fn pieces_to_search(tree: Tree, box: CellBox, kind: Kind) -> List<CellBox> {
+  claim every piece in result { is_piece_of(piece, box) }
   claim are_ordered(result)
   claim every cell: Cell {
     if box.has(cell) and kind.has(tree, cell) { is_in_any(result, cell) }
   }
 
-  var parts = List<CellBox>()
-  add_parts(edit parts, tree, tree.root, world, box, kind)
-  parts
+  var pieces = List<CellBox>()
+  add_pieces(edit pieces, tree, tree.root, world, box, kind)
+  pieces
 }
 
-fn add_parts(
-  edit parts: List<CellBox>,
+fn add_pieces(
+  edit pieces: List<CellBox>,
   tree: Tree,
   node: Node,
   region: Region,
   box: CellBox,
   kind: Kind,
 ) {
-  proved require node.fits(region.size), every part in parts { is_part_of(part, box) }
-  proved require keeps_order(region), are_ordered(parts), are_before(parts, region)
+  proved require node.fits(region.size), every piece in pieces { is_piece_of(piece, box) }
+  proved require keeps_order(region), are_ordered(pieces), are_before(pieces, region)
   proved require every cell: Cell {
     if region.has(cell) { node.holds(region, cell) == tree.holds(cell) }
   }
 
-  claim every part in parts { is_part_of(part, box) }
-  claim are_ordered(parts)
+  claim every piece in pieces { is_piece_of(piece, box) }
+  claim are_ordered(pieces)
   claim every cell: Cell {
-    if is_in_any(parts, cell) { is_in_any(old parts, cell) or region.has(cell) }
+    if is_in_any(pieces, cell) { is_in_any(old pieces, cell) or region.has(cell) }
   }
 
   claim every cell: Cell {
     is_wanted = box.has(cell) and region.has(cell) and kind.has(tree, cell)
-    if is_wanted or is_in_any(old parts, cell) { is_in_any(parts, cell) }
+    if is_wanted or is_in_any(old pieces, cell) { is_in_any(pieces, cell) }
   }
 
   decreases region.levels()
@@ -205,26 +205,26 @@ fn add_parts(
     return
   }
 
-  if region.size == block_size { return parts.push(shared) }
+  if region.size == block_size { return pieces.push(shared) }
 
   (first, last) = region.octants_of(shared)
   for octant in first..last + 1 {
-    invariant are_ordered(parts)
+    invariant are_ordered(pieces)
     invariant every cell: Cell {
-      if is_in_any(parts, cell) {
-        is_in_any(old parts, cell) or (region.has(cell) and region.octant_of(cell) < octant)
+      if is_in_any(pieces, cell) {
+        is_in_any(old pieces, cell) or (region.has(cell) and region.octant_of(cell) < octant)
       }
     }
 
     invariant every cell: Cell {
       is_wanted = box.has(cell) and region.has(cell) and kind.has(tree, cell)
-      if (is_wanted and region.octant_of(cell) < octant) or is_in_any(old parts, cell) {
-        is_in_any(parts, cell)
+      if (is_wanted and region.octant_of(cell) < octant) or is_in_any(old pieces, cell) {
+        is_in_any(pieces, cell)
       }
     }
 
     child = if node is :split(children) { children[octant] } else { node }
-    add_parts(edit parts, tree, child, region.child(octant), box, kind)
+    add_pieces(edit pieces, tree, child, region.child(octant), box, kind)
   }
 }
 

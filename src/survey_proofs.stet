@@ -2,8 +2,8 @@
 
 part of survey
 
-spec fn is_in_any(parts: [CellBox], cell: Cell) -> Bool {
-  any part in parts { part.has(cell) }
+spec fn is_in_any(pieces: [CellBox], cell: Cell) -> Bool {
+  any piece in pieces { piece.has(cell) }
 }
 
 spec fn is_all(tree: Tree, box: CellBox, state: State) -> Bool {
@@ -12,8 +12,9 @@ spec fn is_all(tree: Tree, box: CellBox, state: State) -> Bool {
   }
 }
 
-spec fn is_part_of(part: CellBox, box: CellBox) -> Bool {
-  box.has(part.low) and box.has(part.high) and corner_of(part.low) == corner_of(part.high)
+// A piece is inside the box, and inside one block.
+spec fn is_piece_of(piece: CellBox, box: CellBox) -> Bool {
+  box.has(piece.low) and box.has(piece.high) and corner_of(piece.low) == corner_of(piece.high)
 }
 
 spec fn is_before_box(earlier: Cell, box: CellBox) -> Bool {
@@ -22,21 +23,21 @@ spec fn is_before_box(earlier: Cell, box: CellBox) -> Bool {
   }
 }
 
-// Whether all of each part's cells come before those of the parts after it.
-spec fn are_ordered(parts: [CellBox]) -> Bool {
-  every j in 0..parts.size {
+// Whether all of each piece's cells come before those of the pieces after it.
+spec fn are_ordered(pieces: [CellBox]) -> Bool {
+  every j in 0..pieces.size {
     every i in 0..j {
       every earlier: Cell {
-        if parts[i].has(earlier) { is_before_box(earlier, parts[j]) }
+        if pieces[i].has(earlier) { is_before_box(earlier, pieces[j]) }
       }
     }
   }
 }
 
-spec fn are_before(parts: [CellBox], region: Region) -> Bool {
+spec fn are_before(pieces: [CellBox], region: Region) -> Bool {
   every earlier: Cell {
     every later: Cell {
-      if is_in_any(parts, earlier) and region.has(later) { comes_before(earlier, later) }
+      if is_in_any(pieces, earlier) and region.has(later) { comes_before(earlier, later) }
     }
   }
 }

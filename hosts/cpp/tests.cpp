@@ -319,7 +319,7 @@ static void make_every_call(int low) {
   settings.cell_size = 1;
   OccupancyMap map(settings);
 
-  // Clears 16 x 16 x 16 cells, with a wall beyond their high side in x.
+  // Frees 16 x 16 x 16 cells, with a wall beyond their high side in x.
   const Point first{low, low, low}, last{low + 15, low + 15, low + 15};
   for (int y = low; y <= last.y; y++) {
     for (int z = low; z <= last.z; z++) CHECK(map.add_scan({low, y, z}, {{low + 16, y, z}}) == 0);
