@@ -1,7 +1,8 @@
 // The tree of cubes that holds the evidence. A cube whose cells all have the same evidence is
-// merged into one node, from the size of a block upward.
+// merged into one node, from the size of a block upward. This file has what the walks share, and
+// each of its parts has one job.
 
-part tree_clear, tree_join, tree_part, tree_proofs
+part tree_bounds, tree_clear, tree_join, tree_part, tree_proofs, tree_scan
 
 import ./block { Block, slots_decide_the_block }
 import ./evidence { Evidence, State, Weights, cleared, state_of }
@@ -113,68 +114,6 @@ pub spec fn Tree.has_leaf(self, leaf: Leaf, cell: Cell) -> Bool {
   }
 }
 
-pub fn Tree.add(edit self, scan: Scan, weights: Weights) {
-  claim every cell: Cell {
-    @holds(cell) == weights.updated((old self).holds(cell), scan.mark_at(cell))
-  }
-
-  for corner, marks in scan.blocks {
-    invariant @root.fits(world.size) and @root.is_merged()
-    invariant every cell: Cell {
-      before = (old self).holds(cell)
-      @root.holds(world, cell)
-        == if _rest.has(corner_of(cell)) {
-          before
-        } else {
-          weights.updated(before, scan.mark_at(cell))
-        }
-    }
-
-    @root.add(world, corner, marks, weights)
-  }
-}
-
-// Whether every known cell is in the box, and has evidence that the weights allow.
-pub fn Tree.is_within(self, box: CellBox, weights: Weights) -> Bool {
-  claim result == every cell: Cell { may_hold(cell, @holds(cell), box, weights) }
-
-  @root.is_within(world, box, weights)
-}
-
-pub spec fn may_hold(cell: Cell, evidence: Evidence?, box: CellBox, weights: Weights) -> Bool {
-  evidence is none or (box.has(cell) and weights.allows(evidence))
-}
-
-fn Node.is_within(self, region: Region, box: CellBox, weights: Weights) -> Bool {
-  proved require @fits(region.size)
-
-  claim result == every cell: Cell {
-    if region.has(cell) { may_hold(cell, @holds(region, cell), box, weights) }
-  }
-
-  decreases region.levels()
-
-  match self {
-    :uniform(evidence) =>
-      evidence is none or (box.covers(region.box()) and weights.allows(evidence))
-    :block(block) => {
-      for slot in 0..block_volume {
-        if not weights.allows(block.at(slot)) { return false }
-        if not box.has(region.cell_at(slot)) and block.at(slot) is not none { return false }
-      }
-
-      true
-    }
-    :split(children) => {
-      for octant, child in children {
-        if not child.is_within(region.child(octant), box, weights) { return false }
-      }
-
-      true
-    }
-  }
-}
-
 pub fn Tree.has_unknown(self, box: CellBox) -> Bool {
   claim result == any cell: Cell { box.has(cell) and @holds(cell) is none }
 
@@ -242,36 +181,6 @@ fn Node.leaf_at(self, region: Region, cell: Cell) -> Leaf {
       children[octant].leaf_at(region.child(octant), cell)
     }
   }
-}
-
-// Updates the block at `corner`, which is in this node's region.
-fn Node.add(edit self, region: Region, corner: Cell, marks: Marks, weights: Weights) {
-  proved require @fits(region.size) and region.has(corner) and corner_of(corner) == corner
-
-  claim @fits(region.size)
-  claim if (old self).is_merged() { @is_merged() }
-  claim every cell: Cell {
-    if region.has(cell) {
-      before = (old self).holds(region, cell)
-      @holds(region, cell)
-        == if corner_of(cell) == corner {
-          weights.updated(before, marks[slot_of(cell)])
-        } else {
-          before
-        }
-    }
-  }
-
-  decreases region.levels()
-
-  @divide(region)
-  if edit self is :block(block) { block.add(marks, weights) }
-  if edit self is :split(children) {
-    octant = region.octant_of(corner)
-    children[octant].add(region.child(octant), corner, marks, weights)
-  }
-
-  @merge()
 }
 
 // Gives a uniform node parts that can be changed separately.
