@@ -22,6 +22,14 @@ pub fn Block.filled(evidence: Evidence?) -> Block {
 
 pub fn Block.at(self, slot: Slot) -> Evidence? { unpack(@bytes[slot]) }
 
+pub fn Block.set(edit self, slot: Slot, evidence: Evidence?) {
+  claim every other: Slot {
+    @at(other) == if other == slot { evidence } else { (old self).at(other) }
+  }
+
+  @bytes[slot] = pack(evidence)
+}
+
 // Gives this evidence to the slots in `start..end`.
 pub fn Block.fill(edit self, start: Int, end: Int, evidence: Evidence?) {
   proved require 0 <= start <= end <= block_volume

@@ -223,8 +223,7 @@ fn add_pieces(
       }
     }
 
-    child = if node is :split(children) { children[octant] } else { node }
-    add_pieces(edit pieces, tree, child, region.child(octant), box, kind)
+    add_pieces(edit pieces, tree, node.half(octant), region.child(octant), box, kind)
   }
 }
 

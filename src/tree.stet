@@ -183,6 +183,11 @@ fn Node.leaf_at(self, region: Region, cell: Cell) -> Leaf {
   }
 }
 
+// One of the halves of a cube that's larger than a block. A merged cube stands for each of its own.
+pub inline fn Node.half(self, octant: Octant) -> read Node {
+  if self is :split(children) { children[octant] } else { self }
+}
+
 // Gives a uniform node parts that can be changed separately.
 fn Node.divide(edit self, region: Region) {
   claim self is not :uniform(_)

@@ -44,7 +44,7 @@ fn Node.clear(edit self, region: Region, box: CellBox) {
           == if at < slot and box.has(region.cell_at(at)) { cleared(before) } else { before }
       }
 
-      if box.has(region.cell_at(slot)) { block.fill(slot, slot + 1, cleared(block.at(slot))) }
+      if box.has(region.cell_at(slot)) { block.set(slot, cleared(block.at(slot))) }
     }
   }
 

@@ -41,7 +41,7 @@ fn Node.join(edit self, region: Region, other: Node, weights: Weights) {
           == if at < slot { weights.joined(before, leaf.at(region.cell_at(at))) } else { before }
       }
 
-      block.fill(slot, slot + 1, weights.joined(block.at(slot), leaf.at(region.cell_at(slot))))
+      block.set(slot, weights.joined(block.at(slot), leaf.at(region.cell_at(slot))))
     }
   }
 
@@ -55,8 +55,7 @@ fn Node.join(edit self, region: Region, other: Node, weights: Weights) {
         }
       }
 
-      theirs = if other is :split(halves) { halves[octant] } else { other }
-      children[octant].join(region.child(octant), theirs, weights)
+      children[octant].join(region.child(octant), other.half(octant), weights)
     }
   }
 

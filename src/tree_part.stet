@@ -38,7 +38,7 @@ fn Node.cropped(self, region: Region, box: CellBox) -> Node {
       }
 
       cell = region.cell_at(slot)
-      if box.has(cell) { block.fill(slot, slot + 1, leaf.at(cell)) }
+      if box.has(cell) { block.set(slot, leaf.at(cell)) }
     }
 
     inside = :block(Box.of(block))
@@ -53,8 +53,7 @@ fn Node.cropped(self, region: Region, box: CellBox) -> Node {
         }
       }
 
-      child = if self is :split(halves) { halves[octant] } else { self }
-      children[octant] = child.cropped(region.child(octant), box)
+      children[octant] = @half(octant).cropped(region.child(octant), box)
     }
 
     inside = :split(Box.of(children))

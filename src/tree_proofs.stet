@@ -31,8 +31,3 @@ proof fn cells_decide_the_node(a: Node, b: Node, region: Region) {
     }
   }
 }
-
-// A uniform node stands for each of its own halves.
-spec fn Node.half(self, octant: Octant) -> Node {
-  if self is :split(children) { children[octant] } else { self }
-}
