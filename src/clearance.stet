@@ -39,6 +39,8 @@ fn node_state(node: Node, region: Region, box: CellBox) -> State {
     :uniform(evidence) => state_of(evidence)
     :block(block) => block_state(block, shared)
     :split(children) => {
+      // This tries all eight halves. `octants_of` would halve the time for a small box, but a box
+      // that takes in many small merged cubes would need 70% more instructions.
       var worst = State.free
       for octant, child in children {
         invariant every cell: Cell {
@@ -95,6 +97,63 @@ spec fn is_worst_before(worst: State, block: Block, box: CellBox, x: Int, y: Int
   none_is_worse
     and (worst == :free
       or any cell: Cell { box.has(cell) and state_of(block.at(slot_of(cell))) == worst })
+}
+
+// `box_state` can't answer this, since it stops at an occupied cell, which outweighs any unknown
+// ones. The two walks stay apart for speed: with one for both, the frontier of a dense map took a
+// quarter more instructions.
+pub fn box_has_unknown(tree: Tree, box: CellBox) -> Bool {
+  claim result == any cell: Cell { box.has(cell) and tree.holds(cell) is none }
+
+  node_has_unknown(tree.root, world, box)
+}
+
+fn node_has_unknown(node: Node, region: Region, box: CellBox) -> Bool {
+  proved require node.fits(region.size)
+
+  claim result == any cell: Cell {
+    box.has(cell) and region.has(cell) and node.holds(region, cell) is none
+  }
+
+  decreases region.levels()
+
+  shared = box.overlap(region.box()) else return false
+  match node {
+    :uniform(evidence) => evidence is none
+    :block(block) => block_has_unknown(block, shared)
+    :split(children) => {
+      (first, last) = region.octants_of(shared)
+      for octant in first..last + 1 {
+        invariant every cell: Cell {
+          if shared.has(cell) and region.octant_of(cell) < octant {
+            node.holds(region, cell) is not none
+          }
+        }
+
+        if node_has_unknown(children[octant], region.child(octant), box) { return true }
+      }
+
+      false
+    }
+  }
+}
+
+fn block_has_unknown(block: Block, box: CellBox) -> Bool {
+  claim result == any cell: Cell { box.has(cell) and block.at(slot_of(cell)) is none }
+
+  for z in box.low.z..box.high.z + 1 {
+    for y in box.low.y..box.high.y + 1 {
+      for x in box.low.x..box.high.x + 1 {
+        invariant every cell: Cell {
+          if box.has(cell) and cell.is_before(x, y, z) { block.at(slot_of(cell)) is not none }
+        }
+
+        if block.at(slot_of(Cell { x, y, z })) is none { return true }
+      }
+    }
+  }
+
+  false
 }
 
 // The first cell on the line that isn't free, and its state.

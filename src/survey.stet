@@ -3,6 +3,7 @@
 
 part survey_proofs
 
+import ./clearance { box_has_unknown }
 import ./evidence { State, state_of }
 import ./grid { Cell, CellBox, Index, block_size, corner_of, max_index, min_index }
 import ./order { comes_before, comes_before_in, is_ordered, order_within_block }
@@ -156,7 +157,7 @@ fn has_unknown_beyond(tree: Tree, box: CellBox, cube: CellBox, face: Face) -> Bo
     prove box.has(inside) and is_unknown_beyond(tree, inside, face)
   }
 
-  not cube.covers(moved) and tree.has_unknown(moved)
+  not cube.covers(moved) and box_has_unknown(tree, moved)
 }
 
 // The box's share of each block that may have a cell of this kind. A merged cube is cut into blocks

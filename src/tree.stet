@@ -114,56 +114,6 @@ pub spec fn Tree.has_leaf(self, leaf: Leaf, cell: Cell) -> Bool {
   }
 }
 
-pub fn Tree.has_unknown(self, box: CellBox) -> Bool {
-  claim result == any cell: Cell { box.has(cell) and @holds(cell) is none }
-
-  @root.has_unknown(world, box)
-}
-
-fn Node.has_unknown(self, region: Region, box: CellBox) -> Bool {
-  proved require @fits(region.size)
-
-  claim result == any cell: Cell {
-    box.has(cell) and region.has(cell) and @holds(region, cell) is none
-  }
-
-  decreases region.levels()
-
-  shared = box.overlap(region.box()) else return false
-  match self {
-    :uniform(evidence) => evidence is none
-    :block(block) => {
-      for z in shared.low.z..shared.high.z + 1 {
-        for y in shared.low.y..shared.high.y + 1 {
-          for x in shared.low.x..shared.high.x + 1 {
-            invariant every cell: Cell {
-              if shared.has(cell) and cell.is_before(x, y, z) { @holds(region, cell) is not none }
-            }
-
-            if block.at(slot_of(Cell { x, y, z })) is none { return true }
-          }
-        }
-      }
-
-      false
-    }
-    :split(children) => {
-      (first, last) = region.octants_of(shared)
-      for octant in first..last + 1 {
-        invariant every cell: Cell {
-          if shared.has(cell) and region.octant_of(cell) < octant {
-            @holds(region, cell) is not none
-          }
-        }
-
-        if children[octant].has_unknown(region.child(octant), box) { return true }
-      }
-
-      false
-    }
-  }
-}
-
 fn Node.leaf_at(self, region: Region, cell: Cell) -> Leaf {
   proved require @fits(region.size)
 
