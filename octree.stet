@@ -239,7 +239,7 @@ export fn OccupancyMap.frontier(self, corner: Point, opposite: Point) -> List<Po
 
   claim @are_ordered_centers(result)
 
-  @centers(survey.frontier(@tree, @box(corner, opposite)))
+  @centers(survey.list(@tree, @box(corner, opposite), :frontier))
 }
 
 // Returns the centers of the occupied cells in the box, for a viewer to draw.
@@ -251,7 +251,7 @@ export fn OccupancyMap.occupied_cells(self, corner: Point, opposite: Point) -> L
 
   claim @are_ordered_centers(result)
 
-  @centers(survey.occupied(@tree, @box(corner, opposite)))
+  @centers(survey.list(@tree, @box(corner, opposite), :occupied))
 }
 
 // Returns the settings and every cell's evidence as bytes, in the form that FORMAT.md gives.

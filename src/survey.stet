@@ -13,62 +13,45 @@ import ./order { comes_before, comes_before_in, is_ordered, order_within_block }
 import ./region { Region, world }
 import ./tree { Leaf, Node, Tree }
 
-type Kind = occupied | frontier
+pub type Kind = occupied | frontier
 
-spec fn Kind.has(self, tree: Tree, cell: Cell) -> Bool {
+pub spec fn Kind.has(self, tree: Tree, cell: Cell) -> Bool {
   match self {
     :occupied => tree.state(cell) == :occupied
     :frontier => is_on_frontier(tree, cell)
   }
 }
 
-pub fn frontier(tree: Tree, box: CellBox) -> List<Cell> {
-  claim every cell: Cell {
-    result.has(cell) == (box.has(cell) and is_on_frontier(tree, cell))
-  }
-
+pub fn list(tree: Tree, box: CellBox, kind: Kind) -> List<Cell> {
+  claim every cell: Cell { result.has(cell) == (box.has(cell) and kind.has(tree, cell)) }
   claim is_ordered(result)
 
   var found = List<Cell>()
-  pieces = pieces_to_search(tree, box, :frontier)
+  pieces = pieces_to_search(tree, box, kind)
   for done, piece in pieces {
     invariant is_ordered(found)
     invariant every cell: Cell {
-      found.has(cell) == (is_in_any(pieces[..done], cell) and is_on_frontier(tree, cell))
+      found.has(cell) == (is_in_any(pieces[..done], cell) and kind.has(tree, cell))
     }
 
-    around = Surroundings(tree, corner_of(piece.low))
-    prove every cell: Cell {
-      if piece.has(cell) { around.shows_frontier(cell) == is_on_frontier(tree, cell) }
-    } by {
-      surroundings_are_enough(tree, around, cell)
+    match kind {
+      :occupied => {
+        leaf = tree.leaf_at(piece.low)
+        add_cells(edit found, piece, cell => state_of(leaf.at(cell)) == :occupied)
+      }
+      :frontier => {
+        around = Surroundings(tree, corner_of(piece.low))
+        prove every cell: Cell {
+          if piece.has(cell) { around.shows_frontier(cell) == is_on_frontier(tree, cell) }
+        } by {
+          surroundings_are_enough(tree, around, cell)
+        }
+
+        if around.may_have_frontier() {
+          add_cells(edit found, piece, cell => around.is_frontier(cell))
+        }
+      }
     }
-
-    if around.may_have_frontier() {
-      add_cells(edit found, piece, cell => around.is_frontier(cell))
-    }
-  }
-
-  found
-}
-
-pub fn occupied(tree: Tree, box: CellBox) -> List<Cell> {
-  claim every cell: Cell {
-    result.has(cell) == (box.has(cell) and tree.state(cell) == :occupied)
-  }
-
-  claim is_ordered(result)
-
-  var found = List<Cell>()
-  pieces = pieces_to_search(tree, box, :occupied)
-  for done, piece in pieces {
-    invariant is_ordered(found)
-    invariant every cell: Cell {
-      found.has(cell) == (is_in_any(pieces[..done], cell) and tree.state(cell) == :occupied)
-    }
-
-    leaf = tree.leaf_at(piece.low)
-    add_cells(edit found, piece, cell => state_of(leaf.at(cell)) == :occupied)
   }
 
   found
