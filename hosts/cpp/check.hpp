@@ -3,11 +3,14 @@
 
 #include <sys/resource.h>
 
+#include <algorithm>
 #include <cstdint>
 #include <cstdio>
 #include <cstdlib>
 #include <ctime>
 #include <vector>
+
+#include "occupancy_map.hpp"
 
 // An assert that no build turns off.
 #define CHECK(condition)                                                           \
@@ -17,6 +20,16 @@
       std::exit(1);                                                                \
     }                                                                              \
   } while (false)
+
+// The corners of all space.
+constexpr octree::Point least{INT32_MIN, INT32_MIN, INT32_MIN};
+constexpr octree::Point most{INT32_MAX, INT32_MAX, INT32_MAX};
+
+inline bool same(octree::Point a, octree::Point b) { return a.x == b.x && a.y == b.y && a.z == b.z; }
+
+inline bool same_list(const std::vector<octree::Point> &a, const std::vector<octree::Point> &b) {
+  return std::equal(a.begin(), a.end(), b.begin(), b.end(), same);
+}
 
 inline long peak_megabytes() {
   rusage usage{};

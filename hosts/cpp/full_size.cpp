@@ -8,9 +8,6 @@
 using octree::Point;
 using octree::State;
 
-const Point everywhere_low{INT32_MIN, INT32_MIN, INT32_MIN};
-const Point everywhere_high{INT32_MAX, INT32_MAX, INT32_MAX};
-
 template <class Work>
 static double milliseconds(Work work) {
   const auto start = std::chrono::steady_clock::now();
@@ -39,8 +36,7 @@ static void save_load_and_join(const octree::OccupancyMap &map) {
   const Point low{350, -19'750, 150}, high{99'650, 19'750, 7'750};
   within_a_second("save most of it as a part", [&] { saved = map.save_part(low, high); });
   auto part = octree::OccupancyMap::load(saved);
-  CHECK(part.occupied_cells(everywhere_low, everywhere_high).size() ==
-        map.occupied_cells(low, high).size());
+  CHECK(part.occupied_cells(least, most).size() == map.occupied_cells(low, high).size());
 
   within_a_second("join the whole into that part", [&] { part.join(map); });
   CHECK(part.save() == map.save());
@@ -69,13 +65,13 @@ static void clear_pallets(octree::OccupancyMap &map, const warehouse::Building &
 static void clear_the_warehouse(octree::OccupancyMap &map) {
   // This cuts through the map on all six sides.
   const Point low{350, -19'750, 150}, high{99'650, 19'750, 7'750};
-  const auto count_all = [&] { return map.occupied_cells(everywhere_low, everywhere_high).size(); };
+  const auto count_all = [&] { return map.occupied_cells(least, most).size(); };
   const std::size_t outside = count_all() - map.occupied_cells(low, high).size();
   within_a_second("clear most of it", [&] { map.clear_box(low, high); });
   CHECK(map.box_state(low, high) == State::unknown && count_all() == outside);
 
-  within_a_second("clear all of space", [&] { map.clear_box(everywhere_low, everywhere_high); });
-  CHECK(map.box_state(everywhere_low, everywhere_high) == State::unknown);
+  within_a_second("clear all of space", [&] { map.clear_box(least, most); });
+  CHECK(map.box_state(least, most) == State::unknown);
 }
 
 static void map_a_warehouse() {
@@ -126,7 +122,7 @@ static void map_a_warehouse() {
     };
     CHECK(map.box_state(inset(rack.low, 100), inset(rack.high, -100)) == State::unknown);
   }
-  CHECK(map.box_state(everywhere_low, everywhere_high) == State::occupied);
+  CHECK(map.box_state(least, most) == State::occupied);
 
   std::printf("%ld MB of memory at most, so far\n", peak_megabytes());
 
@@ -134,7 +130,7 @@ static void map_a_warehouse() {
 
   std::vector<Point> frontier;
   const double listing =
-      milliseconds([&] { frontier = map.frontier(everywhere_low, everywhere_high); });
+      milliseconds([&] { frontier = map.frontier(least, most); });
   std::printf("%.0f ms for the whole frontier, of %zu cells\n", listing, frontier.size());
   CHECK(!frontier.empty());
   for (Point cell : frontier) CHECK(map.box_state(cell, cell) == State::free);
@@ -160,7 +156,7 @@ static void scan_a_hall_with_false_readings() {
   }
 
   // Any free space outside the walls would have a frontier.
-  CHECK(map.frontier(everywhere_low, everywhere_high).size() ==
+  CHECK(map.frontier(least, most).size() ==
         map.frontier({-20, -6'020, -20}, {24'020, 6'020, 6'020}).size());
 }
 
@@ -173,8 +169,8 @@ static void scan_open_space(int fan) {
   const double time = milliseconds([&] { CHECK(map.add_scan({0, 0, 0}, points) == points.size()); });
   std::printf("%.0f ms and %ld MB for a fan of %d degrees that's all out of range\n", time,
               peak_megabytes(), fan);
-  CHECK(map.occupied_cells(everywhere_low, everywhere_high).empty());
-  CHECK(map.box_state({30'100, -30'000, -30'000}, everywhere_high) == State::unknown);
+  CHECK(map.occupied_cells(least, most).empty());
+  CHECK(map.box_state({30'100, -30'000, -30'000}, most) == State::unknown);
 }
 
 int main() {

@@ -10,7 +10,6 @@ using octree::OccupancyMap;
 using octree::Point;
 
 constexpr std::int32_t low = INT32_MIN, high = INT32_MAX;
-constexpr Point least{low, low, low}, most{high, high, high};
 
 // The map that has cells of a millimeter and this root cube, as FORMAT.md writes it.
 static OccupancyMap with_root(const Bytes &root) {
@@ -23,11 +22,6 @@ static OccupancyMap with_root(const Bytes &root) {
   return OccupancyMap::load(bytes);
 }
 
-static bool same(const std::vector<Point> &found, const std::vector<Point> &expected) {
-  return std::equal(found.begin(), found.end(), expected.begin(), expected.end(),
-                    [](Point a, Point b) { return a.x == b.x && a.y == b.y && a.z == b.z; });
-}
-
 #define CHECK_QUICKLY(condition) \
   CHECK(processor_seconds([&] { CHECK(condition); }) < 1 && peak_megabytes() < 100)
 
@@ -38,17 +32,17 @@ static void list_free_space() {
     CHECK_QUICKLY(map.frontier({0, 0, 0}, far).empty());
   }
   CHECK_QUICKLY(map.frontier({low + 1, low + 1, low + 1}, {high - 1, high - 1, high - 1}).empty());
-  CHECK_QUICKLY(same(map.frontier({low, 0, 0}, {high, 0, 0}), {{low, 0, 0}, {high, 0, 0}}));
+  CHECK_QUICKLY(same_list(map.frontier({low, 0, 0}, {high, 0, 0}), {{low, 0, 0}, {high, 0, 0}}));
 
   map.add_scan({5, 6, 7}, {{5, 6, 7}});
-  CHECK_QUICKLY(same(map.occupied_cells(least, most), {{5, 6, 7}}));
+  CHECK_QUICKLY(same_list(map.occupied_cells(least, most), {{5, 6, 7}}));
 }
 
 static void list_a_free_eighth_of_space() {
   const auto map =
       with_root({1, 0, 0x80, 0, 0x80, 0, 0x80, 0, 0x80, 0, 0x80, 0, 0x80, 0, 0x80, 0, 0xff});
   CHECK(map.save().size() == 57);
-  CHECK_QUICKLY(same(map.frontier({-5, 5, 5}, {999'999'999, 5, 5}), {{0, 5, 5}}));
+  CHECK_QUICKLY(same_list(map.frontier({-5, 5, 5}, {999'999'999, 5, 5}), {{0, 5, 5}}));
   CHECK_QUICKLY(map.frontier({1, 1, 1}, {high - 1, high - 1, high - 1}).empty());
   CHECK_QUICKLY(map.frontier({0, 0, 0}, {9, 9, 9}).size() == 271);
 }
@@ -56,8 +50,8 @@ static void list_a_free_eighth_of_space() {
 static void list_occupied_space() {
   const auto map = with_root({0, 3});
   CHECK_QUICKLY(map.frontier(least, most).empty());
-  CHECK_QUICKLY(
-      same(map.occupied_cells({7, 0, 0}, {8, 1, 0}), {{7, 0, 0}, {7, 1, 0}, {8, 0, 0}, {8, 1, 0}}));
+  CHECK_QUICKLY(same_list(map.occupied_cells({7, 0, 0}, {8, 1, 0}),
+                          {{7, 0, 0}, {7, 1, 0}, {8, 0, 0}, {8, 1, 0}}));
 }
 
 int main() {

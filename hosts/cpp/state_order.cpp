@@ -4,6 +4,7 @@
 #include <array>
 #include <optional>
 #include <tuple>
+#include <type_traits>
 #include <utility>
 #include <variant>
 #include <vector>
@@ -55,6 +56,9 @@ static void check_order(Left left, Right right) {
       CHECK((a == b) == (i == j) && (a != b) == (i != j));
       CHECK((a < b) == (i < j) && (a <= b) == (i <= j));
       CHECK((a > b) == (i > j) && (a >= b) == (i >= j));
+      if constexpr (std::is_same_v<Left, Right>) {
+        CHECK(std::max(a, b) == left(best_first[std::max(i, j)]));
+      }
 #if __cplusplus >= 202002L
       CHECK((a <=> b) == (i <=> j));
 #endif

@@ -19,8 +19,6 @@ using octree::Settings;
 using octree::State;
 using Evidence = decltype(OccupancyMap().evidence_at({}));
 
-static bool same(Point a, Point b) { return a.x == b.x && a.y == b.y && a.z == b.z; }
-
 static bool is_unknown(Evidence found) { return !found.is_known && found.value == 0; }
 static bool is_known_as(Evidence found, int value) { return found.is_known && found.value == value; }
 
@@ -135,19 +133,6 @@ constexpr bool passes_for =
 static_assert(!passes_for<Evidence, bool, std::int8_t, int, long, double, std::optional<int>>);
 static_assert(!passes_for<State, bool, octree_State, int>);
 
-// Unknown space isn't `<= State::free`, and the greater of two states is the worse.
-static void states_go_from_best_to_worst() {
-  const State states[] = {State::free, State::unknown, State::occupied};
-  for (int i = 0; i < 3; i++) {
-    for (int j = 0; j < 3; j++) {
-      const State a = states[i], b = states[j];
-      CHECK((a < b) == (i < j) && (a <= b) == (i <= j));
-      CHECK((a > b) == (i > j) && (a >= b) == (i >= j));
-      CHECK(std::max(a, b) == states[std::max(i, j)]);
-    }
-  }
-}
-
 static void zeroed_values_are_unknown() {
   CHECK(State{} == State::unknown);
   for (State state : std::vector<State>(3)) CHECK(state == State::unknown);
@@ -173,7 +158,7 @@ static void the_frontier_is_free_space_beside_unknown() {
 
   map.add_scan({0, 0, 0}, {{200, 0, 0}});
   const auto cells = map.frontier({-999, -999, -999}, {999, 999, 999});
-  CHECK(cells.size() == 2 && same(cells[0], {50, 50, 50}) && same(cells[1], {150, 50, 50}));
+  CHECK(same_list(cells, {{50, 50, 50}, {150, 50, 50}}));
 }
 
 static OccupancyMap scanned(int to, int times) {
@@ -290,7 +275,7 @@ static void several_threads_can_read_one_map() {
     readers.emplace_back([&map, &saved] {
       for (int round = 0; round < 1'000; round++) {
         const auto cells = map.occupied_cells({-999, -999, -999}, {999, 999, 999});
-        CHECK(cells.size() == 1 && same(cells[0], {950, 50, 50}));
+        CHECK(same_list(cells, {{950, 50, 50}}));
         CHECK(map.frontier({-999, -999, -999}, {999, 999, 999}).size() == 9);
         CHECK(map.box_state({0, 0, 0}, {899, 99, 99}) == State::free);
         CHECK(map.save() == saved && map.save_part({0, 0, 0}, {900, 0, 0}) == saved);
@@ -332,7 +317,6 @@ static void make_every_call(int low) {
   CHECK(map.box_state(first, last) == State::occupied);
   CHECK(same(map.first_obstacle(first, last).value().center, last));
 
-  const Point least{INT32_MIN, INT32_MIN, INT32_MIN}, most{INT32_MAX, INT32_MAX, INT32_MAX};
   CHECK(map.occupied_cells(least, most).size() == 16 * 16 + 1);
   CHECK(OccupancyMap::load(map.save()).save() == map.save());
   auto part = OccupancyMap::load(map.save_part({low + 1, low + 1, low + 1}, last));
@@ -371,7 +355,6 @@ int main() {
   the_heaviest_weights_stop_at_their_bounds();
   a_box_has_its_worst_state();
   an_untouched_point_is_not_clear();
-  states_go_from_best_to_worst();
   zeroed_values_are_unknown();
   a_line_stops_where_space_is_not_free();
   the_frontier_is_free_space_beside_unknown();
