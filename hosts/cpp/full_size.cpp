@@ -1,5 +1,4 @@
 // Maps a 100 x 40 x 8 m warehouse with a 128-beam lidar, checks the result, and prints the times.
-#include <chrono>
 #include <cstdio>
 
 #include "check.hpp"
@@ -8,12 +7,8 @@
 using octree::Point;
 using octree::State;
 
-template <class Work>
-static double milliseconds(Work work) {
-  const auto start = std::chrono::steady_clock::now();
-  work();
-  return std::chrono::duration<double, std::milli>(std::chrono::steady_clock::now() - start).count();
-}
+// A box that has most of the warehouse, and cuts through its map on all six sides.
+constexpr Point inner_low{350, -19'750, 150}, inner_high{99'650, 19'750, 7'750};
 
 template <class Work>
 static void within_a_second(const char *job, Work work) {
@@ -22,8 +17,65 @@ static void within_a_second(const char *job, Work work) {
   CHECK(seconds < 1);
 }
 
+// Returns the points of the last scan.
+static std::vector<Point> scan_down_the_aisle(octree::OccupancyMap &map,
+                                              const warehouse::Building &building) {
+  const int scans = 50;
+  double seconds = 0;
+  std::vector<Point> points;
+  for (int i = 0; i < scans; i++) {
+    const Point sensor{1'000 + 2'000 * i, 30, 1'530};
+    points = building.scan(sensor, 128, 1024);
+    seconds += processor_seconds([&] { CHECK(map.add_scan(sensor, points) == 0); });
+  }
+  std::printf("%.1f ms for a scan of %zu points\n", 1000 * seconds / scans, points.size());
+  CHECK(map.box_state(least, most) == State::occupied);
+  return points;
+}
+
+static void read_evidence_at_hits(const octree::OccupancyMap &map, const std::vector<Point> &hits) {
+  const double seconds = processor_seconds([&] {
+    for (Point hit : hits) {
+      const auto evidence = map.evidence_at(hit);
+      CHECK(evidence.is_known && evidence.value >= 0);
+    }
+  });
+  std::printf("%.2f us for a cell's evidence\n", 1e6 * seconds / hits.size());
+}
+
+static void move_a_box_down_the_aisle(const octree::OccupancyMap &map) {
+  const int boxes = 9'000;
+  const double seconds = processor_seconds([&] {
+    for (int x = 5'000; x < 5'000 + 10 * boxes; x += 10) {
+      CHECK(map.box_state({x, -500, 200}, {x + 1'000, 500, 2'200}) == State::free);
+    }
+  });
+  std::printf("%.1f us for a box of 1 x 1 x 2 m\n", 1e6 * seconds / boxes);
+}
+
+static void follow_lines_to_the_far_wall(const octree::OccupancyMap &map) {
+  const int lines = 9'000;
+  const double seconds = processor_seconds([&] {
+    for (int i = 0; i < lines; i++) {
+      const auto found = map.first_obstacle({1'000, i % 500, 1'000}, {200'000, 0, 1'000 + i % 999});
+      CHECK(found.value().state == State::occupied && found->center.x == 100'050);
+    }
+  });
+  std::printf("%.1f us for a line of 100 m\n", 1e6 * seconds / lines);
+}
+
+static void check_that_no_ray_entered_a_rack(const octree::OccupancyMap &map,
+                                             const warehouse::Building &building) {
+  const auto inset = [](const warehouse::Vector &corner, int by) {
+    return Point{int(corner[0]) + by, int(corner[1]) + by, int(corner[2]) + by};
+  };
+  for (const auto &rack : building.racks) {
+    CHECK(map.box_state(inset(rack.low, 100), inset(rack.high, -100)) == State::unknown);
+  }
+}
+
 static void save_load_and_join(const octree::OccupancyMap &map) {
-  std::vector<std::uint8_t> saved;
+  Bytes saved;
   within_a_second("save it", [&] { saved = map.save(); });
   std::printf("%zu bytes saved\n", saved.size());
   CHECK(saved.size() <= 10'000'000);
@@ -32,14 +84,22 @@ static void save_load_and_join(const octree::OccupancyMap &map) {
   within_a_second("load it", [&] { loaded = octree::OccupancyMap::load(saved); });
   CHECK(loaded.save() == saved);
 
-  // This cuts through the map on all six sides.
-  const Point low{350, -19'750, 150}, high{99'650, 19'750, 7'750};
-  within_a_second("save most of it as a part", [&] { saved = map.save_part(low, high); });
+  within_a_second("save most of it as a part",
+                  [&] { saved = map.save_part(inner_low, inner_high); });
   auto part = octree::OccupancyMap::load(saved);
-  CHECK(part.occupied_cells(least, most).size() == map.occupied_cells(low, high).size());
+  CHECK(part.occupied_cells(least, most).size() ==
+        map.occupied_cells(inner_low, inner_high).size());
 
   within_a_second("join the whole into that part", [&] { part.join(map); });
   CHECK(part.save() == map.save());
+}
+
+static void list_the_whole_frontier(const octree::OccupancyMap &map) {
+  std::vector<Point> frontier;
+  const double seconds = processor_seconds([&] { frontier = map.frontier(least, most); });
+  std::printf("%.0f ms for the whole frontier, of %zu cells\n", 1000 * seconds, frontier.size());
+  CHECK(!frontier.empty());
+  for (Point cell : frontier) CHECK(map.box_state(cell, cell) == State::free);
 }
 
 // Puts pallets of 1.2 x 1 x 1.5 m along the aisle, one at a time, and scans and clears each.
@@ -63,12 +123,10 @@ static void clear_pallets(octree::OccupancyMap &map, const warehouse::Building &
 }
 
 static void clear_the_warehouse(octree::OccupancyMap &map) {
-  // This cuts through the map on all six sides.
-  const Point low{350, -19'750, 150}, high{99'650, 19'750, 7'750};
   const auto count_all = [&] { return map.occupied_cells(least, most).size(); };
-  const std::size_t outside = count_all() - map.occupied_cells(low, high).size();
-  within_a_second("clear most of it", [&] { map.clear_box(low, high); });
-  CHECK(map.box_state(low, high) == State::unknown && count_all() == outside);
+  const std::size_t outside = count_all() - map.occupied_cells(inner_low, inner_high).size();
+  within_a_second("clear most of it", [&] { map.clear_box(inner_low, inner_high); });
+  CHECK(map.box_state(inner_low, inner_high) == State::unknown && count_all() == outside);
 
   within_a_second("clear all of space", [&] { map.clear_box(least, most); });
   CHECK(map.box_state(least, most) == State::unknown);
@@ -80,61 +138,15 @@ static void map_a_warehouse() {
   settings.range = 100'000;
   octree::OccupancyMap map(settings);
 
-  const int scans = 50;
-  double scanning = 0;
-  Point sensor{};
-  std::vector<Point> points;
-  for (int i = 0; i < scans; i++) {
-    sensor = {1'000 + 2'000 * i, 30, 1'530};
-    points = building.scan(sensor, 128, 1024);
-    scanning += milliseconds([&] { CHECK(map.add_scan(sensor, points) == 0); });
-  }
-  std::printf("%.1f ms for a scan of %zu points\n", scanning / scans, points.size());
-
-  const double reading = milliseconds([&] {
-    for (Point point : points) {
-      const auto evidence = map.evidence_at(point);
-      CHECK(evidence.is_known && evidence.value >= 0);
-    }
-  });
-  std::printf("%.2f us for a cell's evidence\n", 1000 * reading / points.size());
-
-  const int queries = 9'000;
-  const double boxing = milliseconds([&] {
-    for (int x = 5'000; x < 5'000 + 10 * queries; x += 10) {
-      CHECK(map.box_state({x, -500, 200}, {x + 1'000, 500, 2'200}) == State::free);
-    }
-  });
-  std::printf("%.1f us for a box of 1 x 1 x 2 m\n", 1000 * boxing / queries);
-
-  const double lining = milliseconds([&] {
-    for (int i = 0; i < queries; i++) {
-      const auto found = map.first_obstacle({1'000, i % 500, 1'000}, {200'000, 0, 1'000 + i % 999});
-      CHECK(found.value().state == State::occupied && found->center.x == 100'050);
-    }
-  });
-  std::printf("%.1f us for a line of 100 m\n", 1000 * lining / queries);
-
-  // No ray can see into a rack.
-  for (const auto &rack : building.racks) {
-    const auto inset = [](const warehouse::Vector &corner, int by) {
-      return Point{int(corner[0]) + by, int(corner[1]) + by, int(corner[2]) + by};
-    };
-    CHECK(map.box_state(inset(rack.low, 100), inset(rack.high, -100)) == State::unknown);
-  }
-  CHECK(map.box_state(least, most) == State::occupied);
-
+  const auto last_hits = scan_down_the_aisle(map, building);
+  read_evidence_at_hits(map, last_hits);
+  move_a_box_down_the_aisle(map);
+  follow_lines_to_the_far_wall(map);
+  check_that_no_ray_entered_a_rack(map, building);
   std::printf("%ld MB of memory at most, so far\n", peak_megabytes());
 
   save_load_and_join(map);
-
-  std::vector<Point> frontier;
-  const double listing =
-      milliseconds([&] { frontier = map.frontier(least, most); });
-  std::printf("%.0f ms for the whole frontier, of %zu cells\n", listing, frontier.size());
-  CHECK(!frontier.empty());
-  for (Point cell : frontier) CHECK(map.box_state(cell, cell) == State::free);
-
+  list_the_whole_frontier(map);
   clear_pallets(map, building);
   clear_the_warehouse(map);
 }
@@ -166,8 +178,9 @@ static void scan_open_space(int fan) {
   const warehouse::Building nothing_near{{{-1e9, -1e9, -1e9}, {1e9, 1e9, 1e9}}, {}};
   const auto points = nothing_near.scan({0, 0, 0}, 128, 1024, fan);
   octree::OccupancyMap map;
-  const double time = milliseconds([&] { CHECK(map.add_scan({0, 0, 0}, points) == points.size()); });
-  std::printf("%.0f ms and %ld MB for a fan of %d degrees that's all out of range\n", time,
+  const double seconds =
+      processor_seconds([&] { CHECK(map.add_scan({0, 0, 0}, points) == points.size()); });
+  std::printf("%.0f ms and %ld MB for a fan of %d degrees that's all out of range\n", 1000 * seconds,
               peak_megabytes(), fan);
   CHECK(map.occupied_cells(least, most).empty());
   CHECK(map.box_state({30'100, -30'000, -30'000}, most) == State::unknown);
