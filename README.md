@@ -1,22 +1,21 @@
 # Occupied Space Octree
 
-A sparse 3D map for C++ programs, which turns laser scans into free, occupied and unknown space.
+This library builds a sparse 3D map from laser scans, for a program in C++ or C. It divides space into small
+cubes, called cells, and knows each one as free, occupied or unknown.
+
 Your program keeps the driver and the viewer. It passes in where the sensor was and the points that it
 measured, and asks whether a box or a line is clear, and where the unexplored space begins. A map can
 be saved as bytes, loaded again, and joined with another, and an operator can clear a box in it.
 
-## Build it and run the demo
+The map's rules are [proved](#whats-proved) for every input, such as that a scan frees only cells that its
+rays touch. The C and C++ interfaces, the speed and the memory are [only tested](#whats-only-tested).
 
-    stet release --lib c octree.stet -o dist/c
-    c++ -std=c++17 -O2 -I dist/c hosts/cpp/demo.cpp dist/c/liboctree.a -pthread -o dist/demo
-    dist/demo
+**Before a vehicle relies on a map, read [When space can wrongly read as free](#when-space-can-wrongly-read-as-free)
+and [When a call can abort](#when-a-call-can-abort).**
 
-The demo drives a simulated lidar down a warehouse aisle, and prints a floor plan and some queries.
+## Make your first map
 
-## Use it
-
-Compile your program as the demo is, adding `-I hosts/cpp`. Positions are whole millimeters in the
-warehouse's frame, so the driver has to move its points into that frame, and drop any invalid ones.
+You need `stet` and a compiler for C++17 or later. Save this program as first.cpp, in the project's top folder.
 
 ```cpp
 #include <cstdio>
@@ -25,14 +24,49 @@ warehouse's frame, so the driver has to move its points into that frame, and dro
 
 int main() {
   octree::OccupancyMap map;  // Cells of 10 cm, and a range of 30 m.
+
+  // A sensor that's 1 m up measures two points, 5 m along x and 3 m along y.
   map.add_scan({0, 0, 1000}, {{5000, 0, 1000}, {0, 3000, 1000}});
 
-  if (map.box_state({0, 0, 1000}, {4000, 50, 1050}) == octree::State::free) std::puts("clear");
+  if (map.box_state({0, 0, 1000}, {4000, 50, 1050}) == octree::State::free) {
+    std::puts("The first 4 m are clear.");
+  }
   if (auto obstacle = map.first_obstacle({0, 0, 1000}, {9000, 0, 1000})) {
-    std::printf("stop at x = %d\n", obstacle->center.x);  // stop at x = 5050
+    std::printf("The line stops at x = %d.\n", obstacle->center.x);
   }
 }
 ```
+
+In that folder, build the library, and then compile and run the program. The first build takes a few minutes,
+since it also proves and tests the library.
+
+```sh
+stet release --lib c octree.stet -o dist/c
+c++ -std=c++17 -O2 -I dist/c -I hosts/cpp first.cpp dist/c/liboctree.a -pthread -o dist/first
+dist/first
+```
+
+The program prints these two lines. 5050 is the center of the cell that has the first point.
+
+```text
+The first 4 m are clear.
+The line stops at x = 5050.
+```
+
+The demo is a larger example. It drives a simulated lidar down a warehouse aisle, and prints a floor plan and
+the answers to some queries.
+
+```sh
+c++ -std=c++17 -O2 -I dist/c hosts/cpp/demo.cpp dist/c/liboctree.a -pthread -o dist/demo
+dist/demo
+```
+
+## Use the library
+
+### The calls
+
+Positions are whole millimeters in the warehouse's frame, so the driver has to move its points into that
+frame. A box is given by any two opposite corners, in either order, and it includes its own faces.
 
 | Call | What it does |
 |-|-|
@@ -50,11 +84,23 @@ int main() {
 | `join(other)` | Brings in another map's evidence, or throws `std::invalid_argument` if the cell sizes differ |
 | `clear_box(corner, opposite)` | Makes the occupied cells in the box free, and leaves its unknown cells unknown |
 
-**Widen a vehicle's box by at least a cell on every side, underneath too.** Grazing rays can clear the cells
-at an obstacle's surface (see Limits). As a 128-beam robot neared an empty pallet, a box that overlapped the
-pallet's top 24 mm read `free` after five scans in a row, and one that reached a cell lower never did.
-**Choose cells small enough for the vehicle's ground clearance,** so that the widened box stays out of the
-floor's cells. On a level floor, that's at most half the clearance. This helps, but it guarantees nothing.
+These are in hosts/cpp/occupancy_map.hpp, which wraps the plain C interface in dist/c/octree.h. NOTES.md has
+the finer rules, such as the order of a list.
+
+### Evidence and states
+
+A cell is unknown until a ray touches it. From then on it has *evidence*, a whole number that starts from 0.
+The cell is free while that's negative, and occupied while it's 0 or more. A scan updates a cell once, and a
+hit outweighs any rays of that scan that pass through.
+
+| Setting | Default | What it is |
+|-|-|-|
+| `cell_size` | 100 | The edge of a cell, in millimeters |
+| `range` | 30,000 | How far the sensor's readings are believed, in millimeters |
+| `hit_weight` | 3 | The evidence that a hit adds |
+| `pass_weight` | 1 | The evidence that a passing ray takes away |
+| `min_evidence` | -3 | The least evidence that a cell can have |
+| `max_evidence` | 6 | The most evidence that a cell can have |
 
 To ask whether a point is clear, write `box_state(point, point) == State::free`. The answer of
 `evidence_at` can't be compared with a number, so read its fields:
@@ -70,8 +116,9 @@ if (evidence.is_known) {
 
 A zeroed `State` or `Evidence` is unknown. In C++17, C++20 and C++23, states compare as
 `free < unknown < occupied`. That holds by `<=>` too, and in an optional, a pair, a tuple, an array, a vector
-or a variant. In C they're plain numbers, with 0 for unknown, 1 for free and 2 for occupied, so test for
-`== octree_State_free`.
+or a variant. It [doesn't hold in C](#reading-an-answer).
+
+### The sensor's range
 
 A point is in range, and so a hit, if it's no farther than the range from the sensor, or if its cell's
 center is no farther than that from the center of the sensor's cell. Rays clear only the cells that are
@@ -79,18 +126,11 @@ in range by the second measure.
 
 A point that's out of range is counted, and marks no obstacle. Its ray stops at the first cell that the
 same scan hits, even the sensor's own. A cell that's occupied only from earlier scans doesn't stop it,
-so an obstacle that has left an open hall still clears. **A false ray that meets no hit of its own scan
-still clears space, so the driver must still drop invalid points.**
+so an obstacle that has left an open hall still clears.
 
-Several threads can query or save one map, or join it into maps of their own, but not during its `add_scan`,
-`join` or `clear_box`. A stack of 1 MB is enough for any call, and 128 KB isn't. Running out of stack or
-memory aborts the process. NOTES.md has the finer rules, and dist/c/octree.h is the plain C interface.
+### Save, load and join
 
-The two headers can be included in either order. But octree.h hides its types if it comes first, and g++
-then warns about any class of yours that has a `Point` or `Settings` field. To avoid that, include
-occupancy_map.hpp first, or compile with `-DSTET_HIDES_NOTHING`.
-
-## Save, load and join
+This program saves one robot's map to a file, and joins it into another's. Compile it as you did the first.
 
 ```cpp
 #include <cstdio>
@@ -124,25 +164,23 @@ int main() {
   }
 
   if (auto obstacle = map.first_obstacle({0, 0, 1000}, {9000, 0, 1000})) {
-    std::printf("stop at x = %d\n", obstacle->center.x);  // stop at x = 5050
+    std::printf("%d\n", obstacle->center.x);  // 5050, which only the first robot saw.
   }
 }
 ```
 
 Two maps with the same settings and the same evidence in each cell give the same bytes, on any machine.
-Loading refuses all bytes that saving couldn't give. The checksum only shows damage, and anyone can make
-valid bytes that call any space free, so load maps only from a source that you trust.
+Loading refuses all bytes that saving couldn't give.
 
 In a join, a cell that only one map knows takes that evidence, and one that both know takes the higher. So
 an obstacle in either map stays until later scans clear it. The map keeps its own settings, and evidence
-past its bounds becomes the nearer bound. Joining a map with itself changes nothing. **In C, skip that call,**
-since passing one handle as both maps aborts the process.
+past its bounds becomes the nearer bound. Joining a map with itself changes nothing in C++, but
+[aborts in C](#when-a-call-can-abort).
 
-## Clear a box
+### Clear a box
 
 A pallet that has been taken away stays on the map until enough rays pass through it. An operator who can
-see that it's gone can clear a box round it. As in the queries, the box includes its faces, and its corners
-can be any two positions, in any order.
+see that it's gone can clear a box round it, but should first see [what else will go](#clearing-and-loading).
 
 ```cpp
 octree::OccupancyMap map;
@@ -153,7 +191,50 @@ std::printf("%d\n", map.evidence_at({2150, 50, 50}).is_known);  // 0, since no r
 ```
 
 Each occupied cell in the box gets the evidence -1, so one hit blocks it again whatever the settings. A cell
-that's already free keeps its evidence. Any floor or rack that's in the box is cleared too.
+that's already free keeps its evidence.
+
+- **Unknown cells stay unknown,** since space that no ray has touched is never reported as clear. So if the
+  pallet always hid some cells, the box is `unknown` afterward, and a line stops at them. One passing ray is
+  enough to free each.
+- **Joining an older map can bring the obstacle back.** The map doesn't remember the box, and a join keeps
+  every obstacle that either map has. Clear the box in that map too, or again after the join.
+
+### Threads
+
+Several threads can query or save one map, or join it into maps of their own, but not during its `add_scan`,
+`join` or `clear_box`.
+
+### The order of the headers
+
+The two headers can be included in either order. But octree.h hides its types if it comes first, and g++
+then warns about any class of yours that has a `Point` or `Settings` field. To avoid that, include
+occupancy_map.hpp first, or compile with `-DSTET_HIDES_NOTHING`.
+
+## When space can wrongly read as free
+
+### Scans
+
+- **Rays that graze a surface may clear it.** A hit wins only within its scan, so later rays through the
+  empty part of a cell can clear a floor, a wall or a thin pole. In the [test warehouse](#a-warehouse), where
+  nothing moves, from about 1 in 1,000 to 1 in 20 of the cells that were hit end up free, depending on where its
+  surfaces fall in their cells. With scans 10 cm apart and not 2 m, it can be 1 in 6. A higher
+  `max_evidence` or `hit_weight` makes that take longer, and also keeps an obstacle longer after it has gone.
+- **A false reading clears space, so the driver must drop invalid points.** If it's in range, its ray even goes
+  on past a wall that the same scan hits. If it's out of range, its ray still clears space until it meets a
+  hit of its own scan.
+- **One hit blocks a cell by default, but not with all settings.** If `hit_weight + min_evidence` is
+  negative, a cell can be free just after a hit. Such settings are accepted, since they filter noise.
+- **A ray that meets an edge or a corner exactly** clears the cell that it goes round by.
+
+**Widen a vehicle's box by at least a cell on every side, underneath too,** since grazing rays can clear the
+cells at an obstacle's surface. As a 128-beam robot neared an empty pallet, a box that overlapped the
+pallet's top 24 mm read `free` after five scans in a row, and one that reached a cell lower never did.
+**Choose cells small enough for the vehicle's ground clearance,** so that the widened box stays out of the
+floor's cells. On a level floor, that's at most half the clearance. This helps, but it guarantees nothing.
+
+### Clearing and loading
+
+**Clearing frees whatever is in the box,** including any floor or rack, or an obstacle that hasn't really gone.
 
 **Clearing takes whole cells, so it reaches up to a cell past each face of the box.** A box that stops 10 mm
 short of a rack can clear the rack's face. `occupied_cells` with the same corners lists exactly the cells that
@@ -171,48 +252,35 @@ for (const octree::Point center : map.occupied_cells(corner, opposite)) {
 
 A scan or a join in between can add to those cells, so list them again after one.
 
-- **Unknown cells stay unknown,** since space that no ray has touched is never reported as clear. So if the
-  pallet always hid some cells, the box is `unknown` afterward, and a line stops at them. One passing ray is
-  enough to free each.
-- **Joining an older map can bring the obstacle back.** The map doesn't remember the box, and a join keeps
-  every obstacle that either map has. Clear the box in that map too, or again after the join.
+**Load maps only from a source that you trust.** The checksum only shows damage, and anyone can make valid bytes
+that call any space free.
 
-## Limits
+### Reading an answer
 
-Besides a false reading or a box that was cleared by mistake, these can leave a cell free with something in it:
+- **A `std::optional<Obstacle>` that you haven't filled in reads as clear,** since `first_obstacle` returns
+  nothing for a clear line. Start one from `Obstacle{}`. A line itself stops at unknown space, and no query
+  looks through it.
+- **In C, test a state for `== octree_State_free`.** States are plain numbers there, with 0 for unknown, 1 for
+  free and 2 for occupied, so `<=` would take unknown space for clear.
 
-- **Rays that graze a surface may clear it.** A hit wins only within its scan, so later rays through the
-  empty part of a cell can clear a floor, a wall or a thin pole. In the warehouse below, where nothing
-  moves, from about 1 in 1,000 to 1 in 20 of the cells that were hit end up free, depending on where its
-  surfaces fall in their cells. With scans 10 cm apart and not 2 m, it can be 1 in 6. A higher
-  `max_evidence` or `hit_weight` makes that take longer, and also keeps an obstacle longer after it has gone.
-- **One hit blocks a cell by default, but not with all settings.** If `hit_weight + min_evidence` is
-  negative, a cell can be free just after a hit. Such settings are accepted, since they filter noise.
-- **A ray that meets an edge or a corner exactly** clears the cell that it goes round by.
+## When a call can abort
 
-A line stops at unknown space, and no query looks through it. `first_obstacle` returns nothing for a clear
-line, so a `std::optional<Obstacle>` that you haven't filled in reads as clear. Start one from `Obstacle{}`.
+Each of these aborts the whole process.
 
-**A list that's too long runs out of memory,** which aborts the process. `frontier` and `occupied_cells` need
-about 36 bytes for each cell that they list, so 100 million cells take 3.5 GB, and from 4 to 25 s. No box is
-refused. Their time and memory also grow with the map's saved size, by over a second for each megabyte of
-very dense bytes, but not with the size of a merged cube, whatever the box's shape.
+- **A call runs out of memory.** No scan, box or saved map is refused for its size. `add_scan`, `frontier`,
+  `occupied_cells`, `load`, `save_part` and `clear_box` can each take gigabytes, as the next section shows.
+- **A call runs out of stack.** A stack of 1 MB is enough for any call, and 128 KB isn't. A release works out
+  the most that a call can need, and puts it in octree.h as `octree_stet_deepest_stack`, now 160 KB. Each
+  recursion checks what's left at run time.
+- **A C program joins a map with itself,** by passing one handle as both maps. Skip that call, as the C++
+  wrapper does.
 
-**A few valid bytes can describe a vast region,** and 42 are enough for all of space. Saving, loading and
-joining take a merged cube whole, and `box_state`, `evidence_at` and a short list stay quick. But such a
-region can have far too many cells to list, even on its frontier, and the calls below grow with it too. So on
-such a map, keep their boxes and lines to the size of your site:
+## Time and memory
 
-- **`first_obstacle`** goes through each free cell on the line, and a billion take about 3 s.
-- **`save_part`** has to divide a merged cube wherever a face of the box cuts it. A box of 1,000 cells on
-  each edge, inside such a cube, takes 0.2 s and 70 MB, and saves to 9.5 MB. Those grow with the faces' area,
-  until memory runs out.
-- **`clear_box`** has to divide a merged cube that's occupied, wherever a face of the box cuts it. A box of
-  1,000 cells on each edge, inside such a cube, takes 0.1 s and adds 50 MB to the map, and one of 10,000 takes
-  15 s and 5 GB. No box is refused, so a larger one can run out of memory. A cube that's free, unknown or
-  wholly inside the box is taken whole.
+The tree's smallest nodes are blocks of 8 x 8 x 8 cells, at a byte for each cell. A block, or any larger
+cube, whose cells all have the same evidence is merged into one value.
 
-## Speed and memory
+### A warehouse
 
 hosts/cpp/full_size.cpp maps a 100 x 40 x 8 m warehouse in 10 cm cells, from 50 scans of 131,072
 points each. On one core, that takes about:
@@ -229,8 +297,7 @@ points each. On one core, that takes about:
 |-|-|
 | 15 µs | 70 ms |
 
-Loading takes time and memory in proportion to the number of bytes. The densest bytes take about
-0.35 s and 105 MB for each megabyte, so limit the size of what you accept.
+### Long ranges and small cells
 
 A scan costs most when its rays go the whole range in every direction. With the defaults, that's 0.8 s
 and 250 MB, and listing the whole frontier afterward takes another 1 GB. A scan's memory grows with the
@@ -244,8 +311,33 @@ one scan, of 131,072 points unless it says otherwise:
 | 1 cm | 30 m | The warehouse | 9 s | 5.8 GB |
 | 10 cm | `INT32_MAX` | One wild point, at `INT32_MAX` | 2.3 s | 3.1 GB |
 
-The tree's smallest nodes are blocks of 8 x 8 x 8 cells, at a byte for each cell. A block, or any larger
-cube, whose cells all have the same evidence is merged into one value.
+### Long lists
+
+**A list that's too long runs out of memory.** `frontier` and `occupied_cells` need about 36 bytes for each
+cell that they list, so 100 million cells take 3.5 GB, and from 4 to 25 s. Their time and memory also grow with
+the map's saved size, by over a second for each megabyte of very dense bytes, but not with the size of a merged
+cube, whatever the box's shape.
+
+### Large saved maps
+
+Loading takes time and memory in proportion to the number of bytes. The densest bytes take about
+0.35 s and 105 MB for each megabyte, so limit the size of what you accept.
+
+### Vast merged cubes
+
+**A few valid bytes can describe a vast region,** and 42 are enough for all of space. Saving, loading and
+joining take a merged cube whole, and `box_state`, `evidence_at` and a short list stay quick. But such a
+region can have far too many cells to list, even on its frontier, and the calls below grow with it too. So on
+such a map, keep their boxes and lines to the size of your site:
+
+- **`first_obstacle`** goes through each free cell on the line, and a billion take about 3 s.
+- **`save_part`** has to divide a merged cube wherever a face of the box cuts it. A box of 1,000 cells on
+  each edge, inside such a cube, takes 0.2 s and 70 MB, and saves to 9.5 MB. Those grow with the faces' area,
+  until memory runs out.
+- **`clear_box`** has to divide a merged cube that's occupied, wherever a face of the box cuts it. A box of
+  1,000 cells on each edge, inside such a cube, takes 0.1 s and adds 50 MB to the map, and one of 10,000 takes
+  15 s and 5 GB. A larger one can run out of memory. A cube that's free, unknown or
+  wholly inside the box is taken whole.
 
 ## What's proved
 
@@ -315,14 +407,11 @@ cells in src/line_proofs.stet, and the one that cubes do merge in src/tree.stet.
 
 ## Where the proofs stop
 
-- They're about the evidence, and a free cell can still have something in it, as Limits says above.
+- They're about the evidence, and [a free cell can still have something in it](#when-space-can-wrongly-read-as-free).
 - They can't show that a loaded map came from real scans. Its cells are free wherever its bytes say so.
-- They don't limit a call's time or memory. A scan with a long range or small cells, a long list, or the
-  other calls under Limits, can still take very long, or run out of memory.
+- They don't limit a call's [time or memory](#time-and-memory), and can't know how much stack your thread has.
+  So [a call can still abort](#when-a-call-can-abort).
 - They end at the exported functions, and don't cover the generated C interface or the C++ wrapper.
-- They can't know how much stack your thread has. A release works out the most that a call can need, and
-  puts it in octree.h as `octree_stet_deepest_stack`, now 160 KB. Each recursion checks what's left at run
-  time, and aborts the process if there's too little.
 
 ## What's only tested
 
@@ -342,7 +431,7 @@ test/hosts.sh tests these on a release of the library:
   average over 30.
 
 Every query is also compared with a plain grid that merges nothing (src/model.tests), on generated scans.
-octree.tests does that near the origin. extremes.tests does it across the 32-bit range and at its ends,
+histories.tests does that near the origin. extremes.tests does it across the 32-bit range and at its ends,
 with cells of up to a kilometer and weights of up to 127. listing.tests draws maps with merged cubes of
 every size and boxes of every shape, and compares their short lists with a model made of boxes.
 
