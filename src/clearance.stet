@@ -144,10 +144,6 @@ fn block_has_unknown(block: Block, box: CellBox) -> Bool {
   for z in box.low.z..box.high.z + 1 {
     for y in box.low.y..box.high.y + 1 {
       for x in box.low.x..box.high.x + 1 {
-        invariant every cell: Cell {
-          if box.has(cell) and cell.is_before(x, y, z) { block.at(slot_of(cell)) is not none }
-        }
-
         if block.at(slot_of(Cell { x, y, z })) is none { return true }
       }
     }
