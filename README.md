@@ -7,7 +7,7 @@ Your program keeps the driver and the viewer. It passes in where the sensor was 
 measured, and asks whether a box or a line is clear, and where the unexplored space begins. A map can
 be saved as bytes, loaded again, and joined with another, and an operator can clear a box in it.
 
-The map's rules are [proved](#whats-proved) for every input, such as that a scan frees only cells that its
+The map's main rules are [proved](#whats-proved) for every input, such as that a scan frees only cells that its
 rays touch. The C and C++ interfaces, the speed and the memory are [only tested](#whats-only-tested).
 
 **Before a vehicle relies on a map, read [When space can wrongly read as free](#when-space-can-wrongly-read-as-free)
@@ -336,8 +336,8 @@ such a map, keep their boxes and lines to the size of your site:
   until memory runs out.
 - **`clear_box`** has to divide a merged cube that's occupied, wherever a face of the box cuts it. A box of
   1,000 cells on each edge, inside such a cube, takes 0.1 s and adds 50 MB to the map, and one of 10,000 takes
-  15 s and 5 GB. A larger one can run out of memory. A cube that's free, unknown or
-  wholly inside the box is taken whole.
+  15 s and 5 GB. A larger one can run out of memory. A cube that's free, unknown or wholly inside the box is
+  taken whole.
 
 ## What's proved
 
